@@ -1,0 +1,17 @@
+// The six things that the log records. On any day, each of them is either on or off.
+
+pub table Factor | label: Str {
+  rain           | "Rain"
+  mowing         | "Mowing"
+  worms          | "Worms"
+  boats          | "Boats"
+  van            | "Van"
+  gulls          | "Gulls"
+}
+
+pub const factor_count = 6
+
+// Returns a value for each factor, which is at the index `Int(factor)`.
+pub fn per_factor<T>(value: fn(Factor) -> T) -> [T; factor_count] {
+  [value(:rain), value(:mowing), value(:worms), value(:boats), value(:van), value(:gulls)]
+}
