@@ -15,3 +15,11 @@ pub const factor_count = 6
 pub fn per_factor<T>(value: fn(Factor) -> T) -> [T; factor_count] {
   [value(:rain), value(:mowing), value(:worms), value(:boats), value(:van), value(:gulls)]
 }
+
+// A factor that's on, or one that's off. Trials and remedies each force one setting.
+pub data Setting { factor: Factor, is_on: Bool }
+
+// What happened on one day.
+pub data Day { factors: [Bool; factor_count] }
+
+pub fn Day.has(self, factor: Factor) -> Bool { @factors[Int(factor)] }
