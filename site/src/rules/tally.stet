@@ -1,0 +1,95 @@
+// Counts the days in the log. A count draws on watched days or on forced ones, and never on both.
+import ./factor { Factor, Setting }
+import ./season { Entry }
+
+pub type Source = watched | forced
+
+// A set of days: those on which `cause` was seen, or was forced. `only` narrows it further.
+pub data Group { source: Source, cause: Setting, only: Setting? = none }
+
+// Something happened on `hits` of these `days`.
+pub data Count { hits: Size, days: Size } where hits <= days
+
+// How often `effect` happened with some cause on, and with it off.
+pub data Comparison { effect: Factor, when_on: Count, when_off: Count }
+
+pub type Verdict = more | less | could_be_luck | nothing_to_compare
+
+fn shows(entry: Entry, setting: Setting) -> Bool { entry.day.has(setting.factor) == setting.is_on }
+
+fn Group.includes(self, entry: Entry) -> Bool {
+  if @only is some(setting) and not shows(entry, setting) { return false }
+  match @source {
+    :watched => entry.forced is none and shows(entry, @cause)
+    :forced => entry.forced == @cause
+  }
+}
+
+pub fn Group.size_in(self, log: [Entry]) -> Size { log.count(entry => @includes(entry)) }
+
+pub fn Group.count(self, log: [Entry], effect: Factor) -> Count {
+  claim result.days == log.count(entry => belongs(entry, self))
+  claim result.hits == log.count(entry => belongs(entry, self) and entry.day.has(effect))
+
+  Count {
+    hits: log.count(entry => @includes(entry) and entry.day.has(effect)),
+    days: @size_in(log),
+  }
+}
+
+// This says which days a table's heading promises, apart from the code that finds them.
+spec fn belongs(entry: Entry, group: Group) -> Bool {
+  is_in_column = match entry.forced {
+    none => group.source == :watched and entry.day.has(group.cause.factor) == group.cause.is_on
+    some(setting) => group.source == :forced and setting == group.cause
+  }
+
+  passes_filter = match group.only {
+    none => true
+    some(setting) => entry.day.has(setting.factor) == setting.is_on
+  }
+
+  is_in_column and passes_filter
+}
+
+pub fn compare(
+  log: [Entry],
+  source: Source,
+  cause: Factor,
+  effect: Factor,
+  only: Setting? = none,
+) -> Comparison {
+  with_cause = Group { source, cause: Setting { factor: cause, is_on: true }, only }
+  without_cause = Group { source, cause: Setting { factor: cause, is_on: false }, only }
+  Comparison {
+    effect,
+    when_on: with_cause.count(log, effect),
+    when_off: without_cause.count(log, effect),
+  }
+}
+
+// No forced day moves a figure for watched days, and no watched day moves one for forced days.
+pub proof fn sources_are_kept_apart(log: [Entry], group: Group, effect: Factor) {
+  spec own_days = log.filter(entry => (entry.forced is none) == (group.source == :watched))
+  claim group.count(log, effect) == group.count(own_days, effect)
+}
+
+// Every watched day is in just one of a watched table's two columns.
+pub proof fn no_watched_day_is_lost(log: [Entry], cause: Factor, effect: Factor) {
+  spec row = compare(log, :watched, cause, effect)
+  claim row.when_on.days + row.when_off.days == log.count(entry => entry.forced is none)
+}
+
+// A gap counts if luck alone would open one so wide about one time in twenty, or less often. This
+// is the "N - 1" chi-squared test, which suits small counts, and 3.84 is its threshold.
+pub fn Comparison.verdict(self) -> Verdict {
+  (on, off) = (@when_on, @when_off)
+  if on.days == 0 or off.days == 0 { return :nothing_to_compare }
+
+  days = on.days + off.days
+  hits = on.hits + off.hits
+  gap = on.hits * off.days - off.hits * on.days
+  spread = on.days * off.days * hits * (days - hits)
+  if gap == 0 or 100 * (days - 1) * gap * gap < 384 * spread { return :could_be_luck }
+  if gap > 0 { :more } else { :less }
+}

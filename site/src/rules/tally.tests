@@ -1,0 +1,64 @@
+import ./factor { Day, per_factor }
+
+const van_on = Setting { factor: :van, is_on: true }
+const van_off = Setting { factor: :van, is_on: false }
+const mowing_on = Setting { factor: :mowing, is_on: true }
+
+fn day_with(factors: [Factor], forced: Setting? = none) -> Entry {
+  Entry { day: Day { factors: per_factor(factor => factors.has(factor)) }, forced }
+}
+
+fn mixed_log() -> List<Entry> {
+  [
+    day_with([:van, :gulls, :mowing]),
+    day_with([:van, :gulls]),
+    day_with([:van]),
+    day_with([:mowing]),
+    day_with([:van, :mowing], forced: van_on),
+    day_with([:van, :gulls], forced: van_on),
+    day_with([:gulls], forced: van_off),
+    day_with([:van, :gulls, :mowing], forced: mowing_on),
+  ]
+}
+
+fn figures(row: Comparison) -> Text {
+  "{row.when_on.hits}/{row.when_on.days} and {row.when_off.hits}/{row.when_off.days}"
+}
+
+test "watched days, forced days and the days of other trials are counted apart" {
+  expect figures(compare(mixed_log(), :watched, :van, :gulls)) == "2/3 and 0/1"
+  expect figures(compare(mixed_log(), :forced, :van, :gulls)) == "1/2 and 1/1"
+  expect figures(compare(mixed_log(), :forced, :rain, :gulls)) == "0/0 and 0/0"
+}
+
+test "a filter narrows both sources" {
+  expect figures(compare(mixed_log(), :watched, :van, :gulls, only: mowing_on)) == "1/1 and 0/1"
+  expect figures(compare(mixed_log(), :forced, :van, :gulls, only: mowing_on)) == "0/1 and 0/0"
+}
+
+fn verdict_of(on: (Size, Size), off: (Size, Size)) -> Verdict {
+  when_on = Count { hits: on.0, days: on.1 }
+  Comparison { effect: :gulls, when_on, when_off: Count { hits: off.0, days: off.1 } }.verdict()
+}
+
+test "between two single weeks, it takes a gap of four days to stand out" {
+  for on in 0..=7 {
+    for off in 0..=7 {
+      expected: Verdict = if on - off >= 4 {
+        :more
+      } else if off - on >= 4 {
+        :less
+      } else {
+        :could_be_luck
+      }
+
+      expect verdict_of((on, 7), (off, 7)) == expected
+    }
+  }
+}
+
+test "more days let a smaller gap stand out" {
+  expect verdict_of((6, 10), (4, 10)) == :could_be_luck
+  expect verdict_of((54, 90), (36, 90)) == :more
+  expect verdict_of((7, 7), (0, 0)) == :nothing_to_compare
+}
