@@ -1,0 +1,25 @@
+import ./factor { Setting }
+
+fn trial_of(factor: Factor) -> Week { :trial(Setting { factor, is_on: true }) }
+
+test "the budget can be spent to the last pound, and no further" {
+  var inquiry = Inquiry()
+  for _ in 0..6 { inquiry.buy(trial_of(:rain)) }
+  expect inquiry.funds() == 0
+  expect inquiry.buy(:watched) fails :too_dear
+}
+
+test "the season ends after 26 weeks, even with money left" {
+  var inquiry = Inquiry()
+  for _ in 0..18 { inquiry.buy(:watched) }
+  expect (inquiry.weeks().size, inquiry.funds()) == (26, 2040)
+  expect inquiry.buy(trial_of(:van)) fails :season_over
+}
+
+test "nothing can be bought once a remedy is chosen" {
+  var inquiry = Inquiry()
+  inquiry.decide(Setting { factor: :worms, is_on: false })
+  expect inquiry.buy(:watched) fails :already_decided
+}
+
+expect Factor.all.sum(factor => 2 * trial_price(factor)) > budget
