@@ -29,7 +29,9 @@ pub type Inquiry {
   pub readonly bought: List<Week>,
   pub readonly sketch: Diagram,
   pub readonly remedy: Remedy?,
-} where opening_weeks + bought.size <= season_weeks and bought.sum(price) <= budget
+} where opening_weeks + bought.size <= season_weeks
+  // The player never spends more than the budget.
+  claim @bought.sum(price) <= budget
 
 pub fn Inquiry.new() -> Inquiry { Inquiry { bought: [], sketch: Diagram(), remedy: none } }
 
