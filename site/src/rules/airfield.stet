@@ -1,0 +1,43 @@
+// The airfields that can be played. An airfield's number settles its causes and its season's luck.
+import ./factor { Setting }
+import ./link { Link }
+import ./season { Remedy, Season }
+import ./world { World }
+
+pub data Airfield { name: Text, memo: Text, links: List<Link>, season: Season }
+
+// At every airfield, the manager wants to get rid of the falconer.
+pub const managers_remedy: Remedy = Setting { factor: :van, is_on: false }
+
+// Each seed is one whose opening weeks tell the airfield's story clearly.
+pub table Charted | title: Str      | seed: Int | memo: Str {
+  saltings        | "Saltings"      | 1         | "Every time that falconer's van turns up, my runway is white with gulls. The van brings them. I'm banning it, unless you have a better idea."
+  herring_point   | "Herring Point" | 10        | "I heard about Saltings, but it's different here. Van comes, gulls come. I think they like the colour. Talk me out of a ban, if you can."
+  kestrel_down    | "Kestrel Down"  | 12        | "We pay that man to scare gulls, and we get more of them when he's here than when he isn't. It's all in the log. The van has to go."
+}
+
+fn links_at(place: Charted) -> List<Link> {
+  match place {
+    // The gulls bring the van, and not the other way round.
+    :saltings => [
+      :rain_raises_worms, :mowing_raises_worms, :worms_feed_gulls, :gulls_summon_van,
+      :rain_keeps_boats_home,
+    ]
+    // The van and the gulls have a cause in common.
+    :herring_point => [
+      :rain_brings_boats, :boats_bring_gulls, :boats_bring_van, :rain_raises_worms,
+      :gulls_stop_mowing,
+    ]
+    // The van drives gulls away, and a common cause makes it look as if it did the opposite.
+    :kestrel_down => [
+      :rain_stops_mowing, :mowing_brings_gulls, :mowing_books_van, :van_scares_gulls,
+      :mowing_raises_worms, :worms_bring_boats,
+    ]
+  }
+}
+
+pub fn Charted.airfield(self) -> Airfield {
+  links = links_at(self)
+  world = World.of(links.map(link => link.influence())) else panic("a charted airfield has no loop")
+  Airfield { name: @title, memo: @memo, links, season: Season(world, @seed) }
+}
