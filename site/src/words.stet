@@ -1,0 +1,28 @@
+// The page's words for the things in its rules.
+import ./rules/factor { Day, Factor }
+import ./rules/season { days_per_week }
+
+const weekdays = ["Monday", "Tuesday", "Wednesday", "Thursday", "Friday", "Saturday", "Sunday"]
+
+// A date counts the days since the season began, from 0.
+pub fn describe_date(date: Int) -> Text {
+  "Week {date / days_per_week + 1}, {weekdays[date % days_per_week]}"
+}
+
+// Lists factors as in "rain, van and gulls".
+pub fn list_factors(factors: [Factor]) -> Text {
+  last = factors.last() else return "nothing"
+  if factors.size == 1 { return last.name }
+  others = factors[..factors.size - 1].map(factor => factor.name)
+  "{others.join(", ")} and {last.name}"
+}
+
+pub fn describe_day(day: Day) -> Text {
+  present = Factor.all.filter(factor => day.has(factor))
+  if present.is_empty() { "A quiet day" } else { "A day of {list_factors(present)}" }
+}
+
+expect describe_date(0) == "Week 1, Monday"
+expect describe_date(181) == "Week 26, Sunday"
+expect list_factors([:van]) == "van"
+expect list_factors([:rain, :van, :gulls]) == "rain, van and gulls"
