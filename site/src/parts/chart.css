@@ -1,0 +1,35 @@
+.chart { display: grid; grid-template-columns: auto minmax(0, 1fr); gap: 0.7rem; font-size: 0.85rem }
+.rows { display: grid; grid-auto-rows: var(--row-height, 1.25rem); padding-top: 1.5rem }
+.plot { position: relative; container-type: inline-size; --day-width: calc(100cqw / 182) }
+.lanes { position: relative; display: grid; grid-auto-rows: minmax(0, 1fr); gap: 1px; padding-block: 3px }
+.lane { width: 100%; height: 100%; fill: var(--tint) }
+.lane rect { translate: 0.12px 0 }
+
+input {
+  position: absolute;
+  inset: 0 auto 0 0;
+  height: 100%;
+  margin: 0;
+  appearance: none;
+  opacity: 0;
+  cursor: ew-resize;
+}
+
+/* With a thumb that's one day wide, the day that's picked is the one under the pointer. */
+input::-webkit-slider-thumb { appearance: none; width: var(--day-width); border: 0 }
+input::-moz-range-thumb { width: var(--day-width); border: 0 }
+
+.cursor {
+  position: absolute;
+  inset-block: 1.5rem 0;
+  width: var(--day-width);
+  border-radius: 1px;
+  outline: 1.5px solid var(--foreground);
+}
+
+.plot:has(input:focus-visible) .cursor { outline: 3px solid var(--ring) }
+
+@media (width < 40rem) {
+  .chart { gap: 0.3rem }
+  .names :global(.factor-name span) { display: none }
+}
