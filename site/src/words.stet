@@ -1,5 +1,5 @@
 // The page's words for the things in its rules.
-import ./rules/factor { Day, Factor }
+import ./rules/factor { Day, Factor, Setting }
 import ./rules/season { days_per_week }
 
 const weekdays = ["Monday", "Tuesday", "Wednesday", "Thursday", "Friday", "Saturday", "Sunday"]
@@ -20,6 +20,10 @@ pub fn list_factors(factors: [Factor]) -> Text {
 pub fn describe_day(day: Day) -> Text {
   present = Factor.all.filter(factor => day.has(factor))
   if present.is_empty() { "A quiet day" } else { "A day of {list_factors(present)}" }
+}
+
+pub fn describe_setting(setting: Setting) -> Text {
+  if setting.is_on { setting.factor.label } else { "No {setting.factor.name}" }
 }
 
 expect describe_date(0) == "Week 1, Monday"

@@ -19,6 +19,10 @@ pub fn per_factor<T>(value: fn(Factor) -> T) -> [T; factor_count] {
 // A factor that's on, or one that's off. Trials and remedies each force one setting.
 pub data Setting { factor: Factor, is_on: Bool }
 
+pub const settings: List<Setting> = Factor.all.flat_map(factor => {
+  [Setting { factor, is_on: true }, Setting { factor, is_on: false }]
+})
+
 // What happened on one day.
 pub data Day { factors: [Bool; factor_count] }
 

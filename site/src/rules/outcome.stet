@@ -1,12 +1,10 @@
 // How each remedy would have done, over the same season.
-import ./factor { Factor, Setting }
+import ./factor { settings }
 import ./season { Remedy, Season, count_days }
 
 pub data Outcome { remedy: Remedy, gull_days: Size }
 
-pub const remedies: List<Remedy> = Factor.all.flat_map(factor => {
-  [false, true].filter_map(is_on => Remedy.of(Setting { factor, is_on }))
-})
+pub const remedies: List<Remedy> = settings.filter_map(setting => Remedy.of(setting))
 
 pub fn gull_days(season: Season, remedy: Remedy?) -> Size {
   count_days(season.replay(remedy), :gulls)

@@ -25,15 +25,13 @@ fn Group.includes(self, entry: Entry) -> Bool {
   }
 }
 
-pub fn Group.size_in(self, log: [Entry]) -> Size { log.count(entry => @includes(entry)) }
-
 pub fn Group.count(self, log: [Entry], effect: Factor) -> Count {
   claim result.days == log.count(entry => belongs(entry, self))
   claim result.hits == log.count(entry => belongs(entry, self) and entry.day.has(effect))
 
   Count {
     hits: log.count(entry => @includes(entry) and entry.day.has(effect)),
-    days: @size_in(log),
+    days: log.count(entry => @includes(entry)),
   }
 }
 

@@ -2,6 +2,7 @@
 import ../game
 import ../scene/scene { Scene }
 import ../words { describe_date }
+import ./bench { Bench }
 import ./log { Log }
 import ./memo { Memo }
 
@@ -16,5 +17,6 @@ pub view Study() {
     <Scene day={@entry.day}><b>{describe_date(@date)}</b></Scene>
     <Memo airfield={game.airfield}/>
     <Log log={game.log} weeks={game.inquiry.weeks()} date={@date} on.pick={@picked_date = value}/>
+    <Bench log={game.log}/>
   </div>
 }

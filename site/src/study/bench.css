@@ -1,0 +1,21 @@
+.bench > header { align-items: center; justify-content: space-between }
+.bench :global([role="tablist"]) { border: 0; box-shadow: none }
+.sources { display: grid; grid-template-columns: repeat(auto-fit, minmax(min(21rem, 100%), 1fr)); gap: 0.7rem; padding: 0 }
+
+.source { display: flex; flex-direction: column; gap: 0.5rem; padding: 0.6rem; border-radius: var(--radius) }
+.watched { --source: var(--watched); background: var(--watched-wash) }
+.forced { --source: var(--forced); background: var(--forced-wash) }
+
+h3 { display: flex; flex-wrap: wrap; align-items: center; gap: 0 0.4rem; color: var(--source); font: 700 0.9rem var(--font-sans) }
+h3 small { margin-inline-start: auto; color: inherit; font-size: 0.8rem; font-weight: 400 }
+
+footer { display: flex; flex-wrap: wrap; align-items: center; gap: 0.4rem 1rem; font-size: 0.85rem }
+footer label { display: flex; align-items: center; gap: 0.5rem }
+footer select { width: auto }
+footer p { flex: 1 1 18rem; color: var(--muted-foreground); font-size: 0.78rem; line-height: 1.3 }
+
+@media (width < 40rem) {
+  .bench :global([role="tablist"]) { display: grid; grid-template-columns: repeat(6, 1fr); gap: 0; width: 100% }
+  .bench :global([role="tab"]) { justify-content: center; padding: 0.3rem 0; font-size: 0.75rem }
+  .bench :global([role="tab"] .factor-name) { flex-direction: column; gap: 0.1rem }
+}

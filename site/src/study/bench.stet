@@ -1,0 +1,75 @@
+// Where the player questions one factor at a time.
+import icons { Icon }
+import widgets/tabs
+import ../parts/factor_icon { FactorName }
+import ../rules/factor { Factor, Setting, settings }
+import ../rules/season { Entry }
+import ../words { describe_setting }
+import ./counts { Counts }
+
+pub view Bench(log: [Entry]) {
+  var suspect = Factor.van
+  var only: Setting? = none
+
+  fn question(factor: Factor) {
+    @suspect = factor
+    @only = none
+  }
+
+  <section class="panel bench" aria-label="The evidence">
+    <header>
+      <h2>"The evidence"</h2>
+      <tabs.Tabs
+        id="suspects"
+        aria-label="Suspects"
+        items={Factor.all}
+        selected={@suspect}
+        on.select={question(value)}
+      >
+        view label(factor) { <FactorName factor={factor}/> }
+      </tabs.Tabs>
+    </header>
+    <tabs.Panel id="suspects" class="sources">
+      <section class="source watched">
+        <h3>
+          <Icon name={icons.eye}/>
+          "Watched days"
+          <small>"What goes with the {@suspect.name}?"</small>
+        </h3>
+        <Counts log={log} source={:watched} cause={@suspect} only={@only}/>
+      </section>
+      <section class="source forced">
+        <h3>
+          <Icon name={icons.flask_conical}/>
+          "Forced days"
+          <small>"What follows from the {@suspect.name}?"</small>
+        </h3>
+        <Counts log={log} source={:forced} cause={@suspect} only={@only}/>
+      </section>
+    </tabs.Panel>
+    <footer>
+      <DayFilter suspect={@suspect} only={edit @only}/>
+      <p>
+        "If a gap vanishes when you hold a third thing still, the link may run through that. “Unclear” means that luck could explain the gap."
+      </p>
+    </footer>
+  </section>
+}
+
+view DayFilter(suspect: Factor, edit only: Setting?) {
+  <label>
+    "Count"
+    <select
+      value={@only.map(describe_setting) else ""}
+      on.change={@only = settings.first_where(setting => describe_setting(setting) == value)}
+    >
+      <option value="">"all days"</option>
+      for setting in settings key describe_setting(setting) {
+        if setting.factor == suspect { continue }
+        <option value={describe_setting(setting)}>
+          "only days with {describe_setting(setting).lower_ascii()}"
+        </option>
+      }
+    </select>
+  </label>
+}
