@@ -1,8 +1,16 @@
+import ./game
 import ./study/study { Study }
+import ./words { pounds }
 
 view Page() {
   <div class="page">
-    <header class="masthead"><h1>"What Brings the Gulls"</h1></header>
+    <header class="masthead">
+      <h1>"What Brings the Gulls"</h1>
+      <dl class="purse">
+        <div><dt>"Budget left"</dt><dd>{pounds(game.inquiry.funds())}</dd></div>
+        <div><dt>"Weeks left"</dt><dd>{game.inquiry.weeks_left()}</dd></div>
+      </dl>
+    </header>
     <main><Study/></main>
   </div>
 }

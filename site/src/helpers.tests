@@ -1,6 +1,8 @@
 // Steps and readings that the page tests share.
-import test_tabs { BrowserTab, css }
+import test_tabs { BrowserTab, css, role, wait }
 import ./rules/factor { Factor }
+import ./rules/inquiry { trial_price }
+import ./words { on_or_off }
 
 // Returns the factors that the scene matched by `selector` is showing.
 pub fn pictured(tab: BrowserTab, selector: Str = ".scene") -> List<Factor> {
@@ -13,3 +15,17 @@ pub fn marked(tab: BrowserTab, date: Int, selector: Str = ".lane") -> List<Facto
     tab.count(css(".lanes[data-factor={factor.name}] {selector} rect[x='{date}']")) == 1
   })
 }
+
+pub fn watch_week(tab: BrowserTab) {
+  tab.click("Watch a week, £20")
+  wait(3s)
+}
+
+pub fn run_trial(tab: BrowserTab, factor: Factor, is_on: Bool) {
+  tab.click(role(:tab, factor.label))
+  tab.click("Force {on_or_off(is_on)}, £{trial_price(factor)}")
+  wait(3s)
+}
+
+// Returns the budget and the weeks that are left.
+pub fn purse(tab: BrowserTab) -> List<Text> { tab.texts(css(".purse dd")) }

@@ -26,6 +26,30 @@ pub fn describe_setting(setting: Setting) -> Text {
   if setting.is_on { setting.factor.label } else { "No {setting.factor.name}" }
 }
 
+pub fn on_or_off(is_on: Bool) -> Str {
+  if is_on { "on" } else { "off" }
+}
+
+pub fn pounds(amount: Int) -> Text { "£{amount.with_commas()}" }
+
+// What has to be done to force a factor on or off.
+pub fn measure_for(setting: Setting) -> Str { measures(setting.factor, setting.is_on) }
+
+table measures(factor: Factor, is_on: Bool) -> Str {
+  :rain   | true  => "Seed the clouds"
+  :rain   | false => "Chase the clouds away"
+  :mowing | true  => "Mow every day"
+  :mowing | false => "Let the grass grow"
+  :worms  | true  => "Scatter worms"
+  :worms  | false => "Sweep up the worms"
+  :boats  | true  => "Charter the boats"
+  :boats  | false => "Keep the boats in port"
+  :van    | true  => "Book the van daily"
+  :van    | false => "Ban the van"
+  :gulls  | true  => "Put out chips"
+  :gulls  | false => "Net the runway"
+}
+
 expect describe_date(0) == "Week 1, Monday"
 expect describe_date(181) == "Week 26, Sunday"
 expect list_factors([:van]) == "van"

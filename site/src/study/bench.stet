@@ -3,13 +3,17 @@ import icons { Icon }
 import widgets/tabs
 import ../parts/factor_icon { FactorName }
 import ../rules/factor { Factor, Setting, settings }
-import ../rules/season { Entry }
+import ../rules/season { Entry, Week }
 import ../words { describe_setting }
 import ./counts { Counts }
+import ./offer { Offer }
 
-pub view Bench(log: [Entry]) {
+// Nothing can be bought while `is_playing` says that a week is still going by.
+pub view Bench(log: [Entry], is_playing: Bool, on.buy: Week) {
   var suspect = Factor.van
   var only: Setting? = none
+
+  live trials = [true, false].map(is_on => Week.trial(Setting { factor: @suspect, is_on }))
 
   fn question(factor: Factor) {
     @suspect = factor
@@ -36,6 +40,7 @@ pub view Bench(log: [Entry]) {
           "Watched days"
           <small>"What goes with the {@suspect.name}?"</small>
         </h3>
+        <Offer weeks={[Week.watched]} is_playing={is_playing} on.buy={on.buy(value)}/>
         <Counts log={log} source={:watched} cause={@suspect} only={@only}/>
       </section>
       <section class="source forced">
@@ -44,6 +49,7 @@ pub view Bench(log: [Entry]) {
           "Forced days"
           <small>"What follows from the {@suspect.name}?"</small>
         </h3>
+        <Offer weeks={@trials} is_playing={is_playing} on.buy={on.buy(value)}/>
         <Counts log={log} source={:forced} cause={@suspect} only={@only}/>
       </section>
     </tabs.Panel>

@@ -1,4 +1,6 @@
-import test_tabs { BrowserTab, css, open_tab, role }
+import test_tabs { BrowserTab, css, open_tab, role, wait }
+import ../helpers { marked, pictured, purse, run_trial, watch_week }
+import ../rules/factor { Factor }
 
 with test_tabs
 
@@ -17,4 +19,96 @@ test "another suspect has counts of its own" {
   tab = open_tab("/")
   tab.click(role(:tab, "Rain"))
   expect cells(tab, "watched", 1) == ["Gulls", "23 of 28", "14 of 28", "▲ More"]
+}
+
+test "a trial fills only the forced table, and a watched week only the other" {
+  tab = open_tab("/")
+  run_trial(tab, :van, true)
+  run_trial(tab, :van, false)
+  expect cells(tab, "watched", 1) == ["Gulls", "34 of 35", "3 of 21", "▲ More"]
+  forced = cells(tab, "forced", 1)
+  expect forced[1].ends_with(" of 7") and forced[2].ends_with(" of 7") and forced[3] == "Unclear"
+
+  watch_week(tab)
+  expect cells(tab, "forced", 1) == forced
+  expect cells(tab, "watched", 1) != ["Gulls", "34 of 35", "3 of 21", "▲ More"]
+  expect purse(tab) == ["£2,180", "15"]
+}
+
+// Works out a cell's text from the days' marks.
+fn share(days: [List<Factor>], effect: Factor) -> Text {
+  if days.is_empty() { "no days" } else { "{days.count(day => day.has(effect))} of {days.size}" }
+}
+
+test "every figure agrees with a count of the marks in the log, with and without a filter" {
+  tab = open_tab("/")
+  run_trial(tab, :mowing, false)
+  run_trial(tab, :van, true)
+  watch_week(tab)
+  run_trial(tab, :mowing, true)
+  run_trial(tab, :mowing, false)
+  days = List.filled_by(91, date => marked(tab, date))
+
+  watched = days[..56] + days[70..77]
+  forced_off = days[56..63] + days[84..]
+  expect_counts(tab, watched, days[77..84], forced_off)
+
+  tab.type("Count", "only days with no rain")
+  expect_counts(tab, dry(watched), dry(days[77..84]), dry(forced_off))
+}
+
+fn dry(days: [List<Factor>]) -> List<List<Factor>> { days.filter(day => not day.has(:rain)) }
+
+fn expect_counts(
+  tab: BrowserTab,
+  watched: [List<Factor>],
+  forced_on: [List<Factor>],
+  forced_off: [List<Factor>],
+) {
+  mown = watched.filter(day => day.has(:mowing))
+  unmown = watched.filter(day => not day.has(:mowing))
+  for index, effect in [Factor.gulls, Factor.van, Factor.boats, Factor.worms, Factor.rain] {
+    expect cells(tab, "watched", index + 1)[..3]
+      == [effect.label, share(mown, effect), share(unmown, effect)]
+    expect cells(tab, "forced", index + 1)[..3]
+      == [effect.label, share(forced_on, effect), share(forced_off, effect)]
+  }
+}
+
+test "a filter is dropped when the suspect changes" {
+  tab = open_tab("/")
+  tab.type("Count", "only days with no rain")
+  tab.click(role(:tab, "Rain"))
+  expect tab.value("Count") == ""
+  expect cells(tab, "watched", 1) == ["Gulls", "23 of 28", "14 of 28", "▲ More"]
+}
+
+test "a week plays out a day at a time, and a double click buys only one" {
+  tab = open_tab("/")
+  tab.type("Day to show", "3")
+  tab.double_click("Force off, £100")
+  expect tab.texts(css("figcaption")) == ["Week 9, Monday · van forced off"]
+  expect cells(tab, "forced", 1)[2].ends_with(" of 1")
+
+  wait(3s)
+  expect tab.texts(css("figcaption")) == ["Week 9, Sunday · van forced off"]
+  expect not pictured(tab).has(:van)
+  expect tab.texts(css(".weeks .forced")) == ["off"]
+  expect purse(tab) == ["£2,300", "17"]
+}
+
+test "a trial that costs too much says so, and isn't run" {
+  tab = open_tab("/")
+  for _ in 0..5 { run_trial(tab, :rain, true) }
+  watch_week(tab)
+  expect tab.texts(css(".source.forced .offer small")) == List.filled(2, "Not enough money left")
+  expect tab.is_disabled("Force on, £400") and not tab.is_disabled("Watch a week, £20")
+  expect purse(tab) == ["£380", "12"]
+}
+
+test "nothing can be bought after the season's last week" {
+  tab = open_tab("/")
+  for _ in 0..18 { watch_week(tab) }
+  expect tab.texts(css(".offer small")) == List.filled(3, "The season is over")
+  expect tab.texts(css("figcaption")) == ["Week 26, Sunday · watched"]
 }

@@ -14,6 +14,22 @@ li {
 }
 
 li.watched { background: var(--watched-wash); color: var(--watched) }
+li.forced { background: var(--forced-wash); color: var(--forced); font-weight: 700 }
+.tag { display: flex; align-items: center; justify-content: center; gap: 2px; height: 1.4rem }
+
+/* This frames the row that a trial held on or off. */
+.held {
+  position: absolute;
+  inset: calc(1.5rem + var(--row) * 1.25rem) 0 auto;
+  height: 1.25rem;
+  border-radius: 3px;
+  background: color-mix(in srgb, var(--forced) 18%, transparent);
+  box-shadow: inset 0 0 0 1px var(--forced);
+}
+
+@media (width < 60rem) {
+  .tag span { display: none }
+}
 
 @media (width < 40rem) {
   li:not(:nth-child(4n)) .week-number { display: none }

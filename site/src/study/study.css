@@ -4,3 +4,6 @@
 @media (width < 68rem) {
   .study { grid-template-columns: minmax(0, 1fr) }
 }
+
+.watched { color: var(--watched) }
+.forced { color: var(--forced); font-weight: 700 }

@@ -1,22 +1,53 @@
 // The screen on which the player gathers evidence.
 import ../game
+import ../rules/season { Entry, Week, days_per_week }
 import ../scene/scene { Scene }
-import ../words { describe_date }
+import ../words { describe_date, on_or_off }
 import ./bench { Bench }
 import ./log { Log }
 import ./memo { Memo }
+
+const time_per_day = 320ms
 
 pub view Study() {
   // The picture shows the latest day, unless the player has picked another.
   var picked_date: Int? = none
 
-  live date = min(@picked_date else game.log.size, game.log.size - 1)
-  live entry = game.log[@date]
+  // A week is paid for at once, and then its days are shown one by one.
+  var days_to_come = 0
+
+  live log = game.log[..game.log.size - @days_to_come].list()
+  live date = min(@picked_date else @log.size, @log.size - 1)
+
+  action play_week(week: Week) {
+    skip if running
+
+    // The button already says why a week can't be bought.
+    game.buy(week) catch _ { return }
+    @picked_date = none
+    for remaining in reverse 0..days_per_week {
+      @days_to_come = remaining
+      await sleep(time_per_day)
+    }
+  }
 
   <div class="study">
-    <Scene day={@entry.day}><b>{describe_date(@date)}</b></Scene>
+    <Picture date={@date} entry={@log[@date]}/>
     <Memo airfield={game.airfield}/>
-    <Log log={game.log} weeks={game.inquiry.weeks()} date={@date} on.pick={@picked_date = value}/>
-    <Bench log={game.log}/>
+    <Log log={@log} weeks={game.inquiry.weeks()} date={@date} on.pick={@picked_date = value}/>
+    <Bench log={@log} is_playing={play_week.running} on.buy={play_week(value)}/>
   </div>
+}
+
+view Picture(date: Int, entry: Entry) {
+  <Scene day={entry.day}>
+    <b>{describe_date(date)}</b>
+    " · "
+    match entry.forced {
+      none => <span class="watched">"watched"</span>
+      some(setting) => <span class="forced">
+        "{setting.factor.name} forced {on_or_off(setting.is_on)}"
+      </span>
+    }
+  </Scene>
 }
