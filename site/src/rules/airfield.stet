@@ -9,11 +9,12 @@ pub data Airfield { name: Text, memo: Text, links: List<Link>, season: Season }
 // At every airfield, the manager wants to get rid of the falconer.
 pub const managers_remedy: Remedy = Setting { factor: :van, is_on: false }
 
-// Each seed is one whose opening weeks tell the airfield's story clearly.
+// Each seed is one whose opening weeks tell the airfield's story clearly, and whose first trials of
+// the van aren't spoiled by a fluke.
 pub table Charted | title: Str      | seed: Int | memo: Str {
-  saltings        | "Saltings"      | 1         | "Every time that falconer's van turns up, my runway is white with gulls. The van brings them. I'm banning it, unless you have a better idea."
-  herring_point   | "Herring Point" | 10        | "I heard about Saltings, but it's different here. Van comes, gulls come. I think they like the colour. Talk me out of a ban, if you can."
-  kestrel_down    | "Kestrel Down"  | 12        | "We pay that man to scare gulls, and we get more of them when he's here than when he isn't. It's all in the log. The van has to go."
+  saltings        | "Saltings"      | 169       | "Every time that falconer's van turns up, my runway is white with gulls. The van brings them. I'm banning it, unless you have a better idea."
+  herring_point   | "Herring Point" | 100       | "I heard about Saltings, but it's different here. Van comes, gulls come. I think they like the colour. Talk me out of a ban, if you can."
+  kestrel_down    | "Kestrel Down"  | 26        | "We pay that man to scare gulls, and we get more of them when he's here than when he isn't. It's all in the log. The van has to go."
 }
 
 fn links_at(place: Charted) -> List<Link> {

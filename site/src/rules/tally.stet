@@ -13,7 +13,7 @@ pub data Count { hits: Size, days: Size } where hits <= days
 // How often `effect` happened with some cause on, and with it off.
 pub data Comparison { effect: Factor, when_on: Count, when_off: Count }
 
-pub type Verdict = more | less | could_be_luck | nothing_to_compare
+pub type Verdict = more | perhaps_more | could_be_luck | perhaps_less | less | nothing_to_compare
 
 fn shows(entry: Entry, setting: Setting) -> Bool { entry.day.has(setting.factor) == setting.is_on }
 
@@ -78,16 +78,25 @@ pub proof fn no_watched_day_is_lost(log: [Entry], cause: Factor, effect: Factor)
   claim row.when_on.days + row.when_off.days == log.count(entry => entry.forced is none)
 }
 
-// A gap counts if luck alone would open one so wide about one time in twenty, or less often. This
-// is the "N - 1" chi-squared test, which suits small counts, and 3.84 is its threshold.
+// These are chi-squared scores, in hundredths. Luck alone reaches the first about one time in 20,
+// and the second about one time in 100.
+const suggestive_score = 384
+const convincing_score = 663
+
+// Weighs a gap by the "N - 1" chi-squared test, which suits small counts.
 pub fn Comparison.verdict(self) -> Verdict {
   (on, off) = (@when_on, @when_off)
   if on.days == 0 or off.days == 0 { return :nothing_to_compare }
 
-  days = on.days + off.days
-  hits = on.hits + off.hits
   gap = on.hits * off.days - off.hits * on.days
-  spread = on.days * off.days * hits * (days - hits)
-  if gap == 0 or 100 * (days - 1) * gap * gap < 384 * spread { return :could_be_luck }
+  if gap == 0 { return :could_be_luck }
+
+  (days, hits) = (on.days + off.days, on.hits + off.hits)
+  score = 100 * (days - 1) * gap * gap / (on.days * off.days * hits * (days - hits))
+  if score < suggestive_score { return :could_be_luck }
+  if score < convincing_score {
+    return if gap > 0 { :perhaps_more } else { :perhaps_less }
+  }
+
   if gap > 0 { :more } else { :less }
 }

@@ -41,15 +41,15 @@ fn verdict_of(on: (Size, Size), off: (Size, Size)) -> Verdict {
   Comparison { effect: :gulls, when_on, when_off: Count { hits: off.0, days: off.1 } }.verdict()
 }
 
-test "between two single weeks, it takes a gap of four days to stand out" {
+test "between two single weeks, a gap of four days is a hint, and five is convincing" {
   for on in 0..=7 {
     for off in 0..=7 {
-      expected: Verdict = if on - off >= 4 {
-        :more
-      } else if off - on >= 4 {
-        :less
-      } else {
-        :could_be_luck
+      expected: Verdict = match on - off {
+        5..=7 => :more
+        4 => :perhaps_more
+        -3..=3 => :could_be_luck
+        -4 => :perhaps_less
+        else => :less
       }
 
       expect verdict_of((on, 7), (off, 7)) == expected
@@ -59,6 +59,6 @@ test "between two single weeks, it takes a gap of four days to stand out" {
 
 test "more days let a smaller gap stand out" {
   expect verdict_of((6, 10), (4, 10)) == :could_be_luck
-  expect verdict_of((54, 90), (36, 90)) == :more
+  expect verdict_of((60, 100), (40, 100)) == :more
   expect verdict_of((7, 7), (0, 0)) == :nothing_to_compare
 }

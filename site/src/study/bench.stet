@@ -22,7 +22,7 @@ pub view Bench(log: [Entry], is_playing: Bool, on.buy: Week) {
 
   <section class="panel bench" aria-label="The evidence">
     <header>
-      <h2>"The evidence"</h2>
+      <h2>"Question a suspect"</h2>
       <tabs.Tabs
         id="suspects"
         aria-label="Suspects"
@@ -56,7 +56,7 @@ pub view Bench(log: [Entry], is_playing: Bool, on.buy: Week) {
     <footer>
       <DayFilter suspect={@suspect} only={edit @only}/>
       <p>
-        "If a gap vanishes when you hold a third thing still, the link may run through that. “Unclear” means that luck could explain the gap."
+        "If a gap vanishes when you hold a third thing still, the link may run through that. “Unclear” means that luck could easily explain a gap, and “?” that it still might."
       </p>
     </footer>
   </section>

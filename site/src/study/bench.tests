@@ -10,28 +10,28 @@ fn cells(tab: BrowserTab, source: Str, row: Int) -> List<Text> {
 
 test "the opening counts seem to blame the van, and there are no forced days yet" {
   tab = open_tab("/")
-  expect tab.texts(css(".source.watched th")) == ["Days with", "Van", "No van", "With van"]
-  expect cells(tab, "watched", 1) == ["Gulls", "34 of 35", "3 of 21", "▲ More"]
+  expect tab.texts(css(".source.watched th")) == ["How often", "With van", "Without", "Gap"]
+  expect cells(tab, "watched", 1) == ["Gulls", "34 of 36", "1 of 20", "▲ More"]
   expect cells(tab, "forced", 1) == ["Gulls", "no days", "no days", "–"]
 }
 
 test "another suspect has counts of its own" {
   tab = open_tab("/")
   tab.click(role(:tab, "Rain"))
-  expect cells(tab, "watched", 1) == ["Gulls", "23 of 28", "14 of 28", "▲ More"]
+  expect cells(tab, "watched", 1) == ["Gulls", "22 of 26", "13 of 30", "▲ More"]
 }
 
 test "a trial fills only the forced table, and a watched week only the other" {
   tab = open_tab("/")
   run_trial(tab, :van, true)
   run_trial(tab, :van, false)
-  expect cells(tab, "watched", 1) == ["Gulls", "34 of 35", "3 of 21", "▲ More"]
+  expect cells(tab, "watched", 1) == ["Gulls", "34 of 36", "1 of 20", "▲ More"]
   forced = cells(tab, "forced", 1)
   expect forced[1].ends_with(" of 7") and forced[2].ends_with(" of 7") and forced[3] == "Unclear"
 
   watch_week(tab)
   expect cells(tab, "forced", 1) == forced
-  expect cells(tab, "watched", 1) != ["Gulls", "34 of 35", "3 of 21", "▲ More"]
+  expect cells(tab, "watched", 1) != ["Gulls", "34 of 36", "1 of 20", "▲ More"]
   expect purse(tab) == ["£2,180", "15"]
 }
 
@@ -80,7 +80,7 @@ test "a filter is dropped when the suspect changes" {
   tab.type("Count", "only days with no rain")
   tab.click(role(:tab, "Rain"))
   expect tab.value("Count") == ""
-  expect cells(tab, "watched", 1) == ["Gulls", "23 of 28", "14 of 28", "▲ More"]
+  expect cells(tab, "watched", 1) == ["Gulls", "22 of 26", "13 of 30", "▲ More"]
 }
 
 test "a week plays out a day at a time, and a double click buys only one" {

@@ -6,4 +6,4 @@
 .share { display: grid; gap: 2px; line-height: 1.15 }
 .track { width: 90%; height: 4px; border-radius: 2px; background: color-mix(in srgb, var(--tint) 16%, transparent) }
 .bar { display: block; height: 100%; border-radius: 2px; background: var(--tint); transition: width 0.25s }
-.verdict { color: var(--source) }
+.clear { color: var(--source); font-weight: 700 }

@@ -5,7 +5,6 @@ import ../parts/factor_icon { FactorName }
 import ../rules/factor { Factor, Setting }
 import ../rules/season { Entry }
 import ../rules/tally { Count, Source, Verdict, compare }
-import ../words { describe_setting }
 
 data Row { effect: Factor }
 Row is fields.Fields
@@ -15,10 +14,10 @@ pub view Counts(log: [Entry], source: Source, cause: Factor, only: Setting?) {
   // The gulls come first, since they're what the player came for.
   live rows = Factor.all.reversed().filter(effect => effect != cause).map(effect => Row { effect })
   live columns = [
-    data_table.column("effect", "Days with", sortable: false),
+    data_table.column("effect", "How often", sortable: false),
     data_table.column("on", heading(source, cause, true), sortable: false, has_data: false),
     data_table.column("off", heading(source, cause, false), sortable: false, has_data: false),
-    data_table.column("verdict", "With {cause.name}", sortable: false, has_data: false),
+    data_table.column("verdict", "Gap", sortable: false, has_data: false),
   ]
   live table = data_table.table(@rows, row => row.effect.name, @columns)
 
@@ -42,7 +41,7 @@ pub view Counts(log: [Entry], source: Source, cause: Factor, only: Setting?) {
 
 fn heading(source: Source, cause: Factor, is_on: Bool) -> Text {
   match source {
-    :watched => describe_setting(Setting { factor: cause, is_on })
+    :watched => if is_on { "With {cause.name}" } else { "Without" }
     :forced => if is_on { "Forced on" } else { "Forced off" }
   }
 }
@@ -61,10 +60,19 @@ view Share(count: Count, factor: Factor) {
 }
 
 view VerdictWord(verdict: Verdict) {
-  match verdict {
-    :more => <b class="verdict"><span aria-hidden="true">"▲ "</span> "More"</b>
-    :less => <b class="verdict"><span aria-hidden="true">"▼ "</span> "Less"</b>
-    :could_be_luck => <span class="muted">"Unclear"</span>
-    :nothing_to_compare => <span class="muted">"–"</span>
-  }
+  <span
+    class.clear={verdict is :more | :less}
+    class.muted={verdict is :could_be_luck | :nothing_to_compare}
+  >
+    {wording(verdict)}
+  </span>
+}
+
+table wording(verdict: Verdict) -> Str {
+  :more               => "▲ More"
+  :perhaps_more       => "△ More?"
+  :could_be_luck      => "Unclear"
+  :perhaps_less       => "▽ Less?"
+  :less               => "▼ Less"
+  :nothing_to_compare => "–"
 }
