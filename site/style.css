@@ -13,6 +13,8 @@
   --watched-wash: #e9f2f5;
   --forced: #935400;
   --forced-wash: #fdefd2;
+  --right: #27753f;
+  --wrong: #b93a26;
   --rain: #3b7fc4;
   --mowing: #4b8f35;
   --worms: #d05a78;
@@ -30,6 +32,8 @@
     --watched-wash: #1b2b33;
     --forced: #f2bb62;
     --forced-wash: #3a2c14;
+    --right: #7ed09a;
+    --wrong: #ff9582;
     --rain: #6fb0f0;
     --mowing: #84c76c;
     --worms: #f093aa;

@@ -1,5 +1,6 @@
 // The page's state: which airfield is being studied, and how far the player has got.
 import ./rules/airfield { Charted }
+import ./rules/diagram { Arrow }
 import ./rules/inquiry { Inquiry }
 import ./rules/season { Week }
 
@@ -9,3 +10,7 @@ pub live airfield = Charted.saltings.airfield()
 pub live log = @airfield.season.log(@inquiry.weeks())
 
 pub fn buy(week: Week) { @inquiry.buy(week) }
+
+pub fn draw(arrow: Arrow) { @inquiry.draw(arrow) }
+
+pub fn rub_out(arrow: Arrow) { @inquiry.rub_out(arrow) }

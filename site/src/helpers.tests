@@ -29,3 +29,14 @@ pub fn run_trial(tab: BrowserTab, factor: Factor, is_on: Bool) {
 
 // Returns the budget and the weeks that are left.
 pub fn purse(tab: BrowserTab) -> List<Text> { tab.texts(css(".purse dd")) }
+
+pub fn node(factor: Factor) -> Text { css(".node[data-factor={factor.name}]") }
+
+pub fn draw_arrow(tab: BrowserTab, from: Factor, to: Factor) {
+  tab.click(node(from))
+  tab.click(node(to))
+}
+
+pub fn has_arrow(tab: BrowserTab, from: Factor, to: Factor) -> Bool {
+  tab.count(css(".drawn[aria-label='Rub out {from.label} → {to.label}']")) == 1
+}

@@ -1,4 +1,5 @@
 // The page's words for the things in its rules.
+import ./rules/diagram { Arrow }
 import ./rules/factor { Day, Factor, Setting }
 import ./rules/season { days_per_week }
 
@@ -25,6 +26,8 @@ pub fn describe_day(day: Day) -> Text {
 pub fn describe_setting(setting: Setting) -> Text {
   if setting.is_on { setting.factor.label } else { "No {setting.factor.name}" }
 }
+
+pub fn describe_arrow(arrow: Arrow) -> Text { "{arrow.from.label} → {arrow.to.label}" }
 
 pub fn on_or_off(is_on: Bool) -> Str {
   if is_on { "on" } else { "off" }

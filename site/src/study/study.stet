@@ -6,6 +6,7 @@ import ../words { describe_date, on_or_off }
 import ./bench { Bench }
 import ./log { Log }
 import ./memo { Memo }
+import ./sketch { Sketch }
 
 const time_per_day = 320ms
 
@@ -36,6 +37,7 @@ pub view Study() {
     <Memo airfield={game.airfield}/>
     <Log log={@log} weeks={game.inquiry.weeks()} date={@date} on.pick={@picked_date = value}/>
     <Bench log={@log} is_playing={play_week.running} on.buy={play_week(value)}/>
+    <Sketch/>
   </div>
 }
 

@@ -1,0 +1,142 @@
+// Where the player draws arrows, by dragging or by picking a cause and then its effect.
+import ../game
+import ../parts/board { ArrowBetween, Board, Shaft }
+import ../parts/factor_icon { FactorName }
+import ../parts/geometry { Point, board_height, board_width, centre, factor_at, rim }
+import ../rules/diagram { Arrow, Diagram, Refusal }
+import ../rules/factor { Factor }
+import ../words { describe_arrow, list_factors }
+
+// A press only becomes a drag once it has left the factor that it began on.
+data Press { pointer: Int, from: Factor, dragged_to: Point? = none }
+
+type Notice = how_to_draw | drew(Factor) | rubbed_out(Arrow) | refused(Text)
+
+pub view Sketch() {
+  var press: Press? = none
+  var picked: Factor? = none
+  var notice = Notice.how_to_draw
+
+  live sketch = game.inquiry.sketch
+
+  fn connect(arrow: Arrow) {
+    @picked = none
+    @notice = :drew(arrow.from)
+    game.draw(arrow) catch refusal { @notice = :refused(explain(refusal, arrow, @sketch)) }
+  }
+
+  fn rub_out(arrow: Arrow) {
+    game.rub_out(arrow)
+    (@picked, @notice) = (none, :rubbed_out(arrow))
+  }
+
+  fn pick(factor: Factor) {
+    match @picked {
+      none => @picked = factor
+      some(from) if from == factor => @picked = none
+      some(from) => connect(Arrow { from, to: factor })
+    }
+  }
+
+  fn follow(event: PointerEvent) {
+    held = @press else return
+    point = Point {
+      x: event.x * board_width / event.width,
+      y: event.y * board_height / event.height,
+    }
+
+    if held.pointer != event.id { return }
+    if held.dragged_to is none and factor_at(point) == held.from { return }
+    (@press, @picked) = (Press { ..held, dragged_to: point }, none)
+  }
+
+  fn release(event: PointerEvent) {
+    held = @press else return
+    if held.pointer != event.id { return }
+    @press = none
+    point = held.dragged_to else return pick(held.from)
+    if factor_at(point) is some(to) and to != held.from { connect(Arrow { from: held.from, to }) }
+  }
+
+  <section
+    class="panel sketch"
+    aria-label="Your diagram"
+    tabindex="-1"
+    on.keydown.escape={(@press, @picked) = (none, none)}
+  >
+    <header><h2>"Draw what causes what"</h2></header>
+    <Board
+      on.pointermove={follow(event)}
+      on.pointerup={release(event)}
+      on.pointercancel={@press = none}
+    >
+      view arrows() {
+        for arrow in @sketch.arrows key describe_arrow(arrow) {
+          <DrawnArrow arrow={arrow} on.rub_out={rub_out(arrow)}/>
+        }
+        if @press is some(held) and held.dragged_to is some(point) {
+          <g class="dragged"><Shaft tail={rim(held.from, point)} head={point}/></g>
+        }
+      }
+      view node(factor) {
+        // A click with no count came from the keyboard, and so had no press to pick it.
+        <button
+          class="node"
+          class.is-target={@press?.dragged_to is some(point) and factor_at(point) == factor}
+          aria-pressed={@picked == factor}
+          data-factor={factor.name}
+          on.pointerdown={
+            if event.button == 0 { @press = Press { pointer: event.id, from: factor } }
+          }
+          on.pointermove={}
+          on.click={if event.click_count == 0 { pick(factor) }}
+        >
+          <FactorName factor={factor}/>
+        </button>
+      }
+    </Board>
+    <p role="status" class.refused={@picked is none and @notice is :refused(_)}>
+      {advice(@notice, @picked, @sketch)}
+    </p>
+  </section>
+}
+
+view DrawnArrow(arrow: Arrow, on.rub_out) {
+  <g
+    class="drawn"
+    role="button"
+    tabindex="0"
+    aria-label="Rub out {describe_arrow(arrow)}"
+    on.click={on.rub_out()}
+    on.keydown.enter={on.rub_out()}
+    on.keydown.space.prevent={on.rub_out()}
+  >
+    <ArrowBetween arrow={arrow}/>
+  </g>
+}
+
+fn advice(notice: Notice, picked: Factor?, sketch: Diagram) -> Text {
+  if picked is some(cause) {
+    return "Now pick something that the {cause.name} can change directly."
+  }
+
+  match notice {
+    :how_to_draw => "Drag from a cause to something that it makes more or less likely, or pick one and then the other."
+    :drew(cause) => {
+      downstream = Factor.all.filter(effect => sketch.leads_to(cause, effect))
+      "If you're right, forcing the {cause.name} would reach {list_factors(downstream)}. Press an arrow to rub it out."
+    }
+    :rubbed_out(arrow) => "Rubbed out {describe_arrow(arrow)}."
+    :refused(reason) => reason
+  }
+}
+
+fn explain(refusal: Refusal, arrow: Arrow, sketch: Diagram) -> Text {
+  match refusal {
+    :already_drawn => "You already have {describe_arrow(arrow)}."
+    :makes_loop => {
+      around = [arrow.from] + sketch.chain(arrow.to, arrow.from)
+      "Causes never form a loop, and that would make one: {around.map(factor => factor.label).join(" → ")}."
+    }
+  }
+}
