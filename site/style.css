@@ -66,5 +66,5 @@
 }
 
 .panel > header { display: flex; flex-wrap: wrap; align-items: baseline; gap: 0.1rem 0.8rem }
-.panel > header h2 { font: 700 1.25rem var(--font-heading) }
+.panel > header h2 { margin: 0; font: 700 1.25rem var(--font-heading) }
 .panel > header p { color: var(--muted-foreground); font-size: 0.85rem }

@@ -1,3 +1,4 @@
+import ./ending/ending { Ending }
 import ./game
 import ./study/study { Study }
 import ./words { pounds }
@@ -11,6 +12,8 @@ view Page() {
         <div><dt>"Weeks left"</dt><dd>{game.inquiry.weeks_left()}</dd></div>
       </dl>
     </header>
-    <main><Study/></main>
+    <main>
+      if game.inquiry.remedy is some(remedy) { <Ending remedy={remedy}/> } else { <Study/> }
+    </main>
   </div>
 }

@@ -2,7 +2,7 @@
 import ./rules/airfield { Charted }
 import ./rules/diagram { Arrow }
 import ./rules/inquiry { Inquiry }
-import ./rules/season { Week }
+import ./rules/season { Remedy, Week }
 
 pub var inquiry = Inquiry()
 
@@ -14,3 +14,5 @@ pub fn buy(week: Week) { @inquiry.buy(week) }
 pub fn draw(arrow: Arrow) { @inquiry.draw(arrow) }
 
 pub fn rub_out(arrow: Arrow) { @inquiry.rub_out(arrow) }
+
+pub fn decide(remedy: Remedy) { @inquiry.decide(remedy) }

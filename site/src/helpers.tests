@@ -9,11 +9,16 @@ pub fn pictured(tab: BrowserTab, selector: Str = ".scene") -> List<Factor> {
   Factor.all.filter(factor => tab.is_visible(css("{selector} .actor.{factor.name}")))
 }
 
-// Returns the factors that a chart marks on this date, in the lanes that `selector` matches.
-pub fn marked(tab: BrowserTab, date: Int, selector: Str = ".lane") -> List<Factor> {
-  Factor.all.filter(factor => {
-    tab.count(css(".lanes[data-factor={factor.name}] {selector} rect[x='{date}']")) == 1
+// Returns the factors that a chart marks on each day of the season, in the lanes that match.
+pub fn marked_days(tab: BrowserTab, selector: Str = ".lane") -> List<List<Factor>> {
+  paths = Factor.all.map(factor => {
+    tab.attribute(css(".lanes[data-factor={factor.name}] {selector} path"), "d") else ""
   })
+
+  List.filled_by(
+    182,
+    date => Factor.all.filter(factor => paths[Int(factor)].contains("M{date}.5 ")),
+  )
 }
 
 pub fn watch_week(tab: BrowserTab) {
@@ -39,4 +44,10 @@ pub fn draw_arrow(tab: BrowserTab, from: Factor, to: Factor) {
 
 pub fn has_arrow(tab: BrowserTab, from: Factor, to: Factor) -> Bool {
   tab.count(css(".drawn[aria-label='Rub out {from.label} → {to.label}']")) == 1
+}
+
+pub fn choose_remedy(tab: BrowserTab, measure: Str) {
+  tab.click("Choose a remedy…")
+  tab.click(role(:radio, measure))
+  tab.click("Replay the season")
 }

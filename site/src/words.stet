@@ -27,7 +27,9 @@ pub fn describe_setting(setting: Setting) -> Text {
   if setting.is_on { setting.factor.label } else { "No {setting.factor.name}" }
 }
 
-pub fn describe_arrow(arrow: Arrow) -> Text { "{arrow.from.label} → {arrow.to.label}" }
+pub fn describe_chain(factors: [Factor]) -> Text { factors.map(factor => factor.label).join(" → ") }
+
+pub fn describe_arrow(arrow: Arrow) -> Text { describe_chain([arrow.from, arrow.to]) }
 
 pub fn on_or_off(is_on: Bool) -> Str {
   if is_on { "on" } else { "off" }

@@ -1,6 +1,6 @@
-.board { position: relative; width: 100%; max-width: 24rem; margin-inline: auto; user-select: none }
+.board { position: relative; width: 100%; max-width: 21.5rem; margin-inline: auto; user-select: none }
 svg { display: block; width: 100%; overflow: visible }
-.place { position: absolute; width: 18%; aspect-ratio: 1; translate: -50% -50% }
+.place { position: absolute; width: 18.6%; aspect-ratio: 1; translate: -50% -50% }
 
 .place > :global(*) {
   display: grid;
@@ -11,7 +11,7 @@ svg { display: block; width: 100%; overflow: visible }
   border: 2px solid var(--tint);
   border-radius: 50%;
   background: color-mix(in srgb, var(--tint) 10%, var(--card));
-  font-size: 0.76rem;
+  font-size: 0.72rem;
   font-weight: 600;
   line-height: 1;
 }

@@ -2,8 +2,7 @@
 .rows { display: grid; grid-auto-rows: var(--row-height, 1.25rem); padding-top: 1.5rem }
 .plot { position: relative; container-type: inline-size; --day-width: calc(100cqw / 182) }
 .lanes { position: relative; display: grid; grid-auto-rows: minmax(0, 1fr); gap: 1px; padding-block: 3px }
-.lane { width: 100%; height: 100%; fill: var(--tint) }
-.lane rect { translate: 0.12px 0 }
+.lane { width: 100%; height: 100%; stroke: var(--tint); stroke-width: 0.76 }
 
 input {
   position: absolute;

@@ -35,10 +35,17 @@ pub view Chart(date: Int, day_count: Int, row: view(Factor), backdrop: view(), o
 // Has a mark for each day on which the factor was on.
 pub view Lane(days: [Day], factor: Factor, ...svg) {
   <svg class="lane" viewBox="0 0 {season_days} 1" preserveAspectRatio="none" aria-hidden="true" ...>
-    for date, day in days key date {
-      if day.has(factor) { <rect x={date} width="0.76" height="1"/> }
-    }
+    <path d={marks(days, factor)}/>
   </svg>
+}
+
+fn marks(days: [Day], factor: Factor) -> Text {
+  var path = ""
+  for date, day in days {
+    if day.has(factor) { path.add("M{date}.5 0v1") }
+  }
+
+  path
 }
 
 fn percent_of_season(days: Int) -> F64 { F64(days) * 100.0 / F64(season_days) }

@@ -67,6 +67,17 @@ pub fn Season.replay(self, remedy: Remedy?) -> List<Day> {
 
 pub fn count_days(days: [Day], factor: Factor) -> Size { days.count(day => day.has(factor)) }
 
+pub fn count_changed_days(before: [Day], after: [Day], factor: Factor) -> Size {
+  require before.size == after.size
+
+  var changed: Size = 0
+  for date, day in before {
+    if day.has(factor) != after[date].has(factor) { changed += 1 }
+  }
+
+  changed
+}
+
 // A remedy leaves every day's weather as it was, and all else that isn't downstream of it.
 pub proof fn remedies_share_their_luck(season: Season, remedy: Remedy, date: Int, factor: Factor) {
   require 0 <= date < season_days

@@ -13,10 +13,10 @@ figcaption {
   font-size: 0.85rem;
 }
 
-.sun { fill: #ffdf80; stroke: #ffdf8055; stroke-width: 22; transition: opacity 0.3s }
+.sun { fill: #ffdf80; stroke: #ffdf8055; stroke-width: 22; transition: opacity var(--fade, 0.25s) }
 .sun.is-hidden { opacity: 0 }
 
-.actor { transition: opacity 0.3s, visibility 0.3s, translate 0.3s ease-out }
+.actor { transition: var(--fade, 0.25s); transition-property: opacity, visibility, translate }
 .actor:not(.is-on) { opacity: 0; visibility: hidden }
 
 @media (prefers-reduced-motion: no-preference) {

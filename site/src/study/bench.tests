@@ -1,5 +1,5 @@
 import test_tabs { BrowserTab, css, open_tab, role, wait }
-import ../helpers { marked, pictured, purse, run_trial, watch_week }
+import ../helpers { marked_days, pictured, purse, run_trial, watch_week }
 import ../rules/factor { Factor }
 
 with test_tabs
@@ -47,10 +47,10 @@ test "every figure agrees with a count of the marks in the log, with and without
   watch_week(tab)
   run_trial(tab, :mowing, true)
   run_trial(tab, :mowing, false)
-  days = List.filled_by(91, date => marked(tab, date))
+  days = marked_days(tab)
 
   watched = days[..56] + days[70..77]
-  forced_off = days[56..63] + days[84..]
+  forced_off = days[56..63] + days[84..91]
   expect_counts(tab, watched, days[77..84], forced_off)
 
   tab.type("Count", "only days with no rain")

@@ -5,14 +5,15 @@ import ../parts/factor_icon { FactorName }
 import ../parts/geometry { Point, board_height, board_width, centre, factor_at, rim }
 import ../rules/diagram { Arrow, Diagram, Refusal }
 import ../rules/factor { Factor }
-import ../words { describe_arrow, list_factors }
+import ../words { describe_arrow, describe_chain, list_factors }
 
 // A press only becomes a drag once it has left the factor that it began on.
 data Press { pointer: Int, from: Factor, dragged_to: Point? = none }
 
 type Notice = how_to_draw | drew(Factor) | rubbed_out(Arrow) | refused(Text)
 
-pub view Sketch() {
+// `children` goes at the foot of the panel.
+pub view Sketch(children: view()) {
   var press: Press? = none
   var picked: Factor? = none
   var notice = Notice.how_to_draw
@@ -98,6 +99,7 @@ pub view Sketch() {
     <p role="status" class.refused={@picked is none and @notice is :refused(_)}>
       {advice(@notice, @picked, @sketch)}
     </p>
+    children()
   </section>
 }
 
@@ -136,7 +138,7 @@ fn explain(refusal: Refusal, arrow: Arrow, sketch: Diagram) -> Text {
     :already_drawn => "You already have {describe_arrow(arrow)}."
     :makes_loop => {
       around = [arrow.from] + sketch.chain(arrow.to, arrow.from)
-      "Causes never form a loop, and that would make one: {around.map(factor => factor.label).join(" → ")}."
+      "Causes never form a loop, and that would make one: {describe_chain(around)}."
     }
   }
 }

@@ -6,6 +6,7 @@ import ../words { describe_date, on_or_off }
 import ./bench { Bench }
 import ./log { Log }
 import ./memo { Memo }
+import ./remedy_dialog { RemedyDialog }
 import ./sketch { Sketch }
 
 const time_per_day = 320ms
@@ -16,6 +17,7 @@ pub view Study() {
 
   // A week is paid for at once, and then its days are shown one by one.
   var days_to_come = 0
+  var is_choosing = false
 
   live log = game.log[..game.log.size - @days_to_come].list()
   live date = min(@picked_date else @log.size, @log.size - 1)
@@ -37,7 +39,10 @@ pub view Study() {
     <Memo airfield={game.airfield}/>
     <Log log={@log} weeks={game.inquiry.weeks()} date={@date} on.pick={@picked_date = value}/>
     <Bench log={@log} is_playing={play_week.running} on.buy={play_week(value)}/>
-    <Sketch/>
+    <Sketch>
+      <button class="primary" on.click={@is_choosing = true}>"Choose a remedy…"</button>
+    </Sketch>
+    if @is_choosing { <RemedyDialog on.close={@is_choosing = false}/> }
   </div>
 }
 

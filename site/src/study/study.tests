@@ -1,5 +1,5 @@
 import test_tabs { css, open_tab }
-import ../helpers { marked, pictured }
+import ../helpers { marked_days, pictured }
 import ../rules/airfield { Charted }
 import ../rules/factor { Factor }
 
@@ -8,11 +8,12 @@ with test_tabs
 test "the log marks just what happened on each of the opening days" {
   tab = open_tab("/")
   days = Charted.saltings.airfield().season.replay(none)
+  marks = marked_days(tab)
   for date in 0..56 {
-    expect marked(tab, date) == Factor.all.filter(factor => days[date].has(factor))
+    expect marks[date] == Factor.all.filter(factor => days[date].has(factor))
   }
 
-  expect marked(tab, 56) == []
+  expect marks[56..].all(day => day.is_empty())
   expect tab.count(css(".weeks .watched")) == 8
 }
 
@@ -23,6 +24,6 @@ test "picking a day in the log shows it in the picture" {
   ] {
     tab.type("Day to show", "{date}")
     expect tab.texts(css("figcaption b")) == [caption]
-    expect pictured(tab) == marked(tab, date)
+    expect pictured(tab) == marked_days(tab)[date]
   }
 }

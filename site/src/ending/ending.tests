@@ -1,0 +1,78 @@
+import test_tabs { BrowserTab, css, open_tab, role, wait }
+import ../helpers { choose_remedy, draw_arrow, marked_days, pictured, run_trial }
+import ../rules/factor { Factor }
+
+with test_tabs
+
+fn headline(tab: BrowserTab) -> Text { tab.texts(css("hgroup h2")).join("") }
+
+fn lane(tab: BrowserTab, season: Str) -> List<List<Factor>> {
+  marked_days(tab, selector: "[data-season={season}]")
+}
+
+test "a remedy has to be picked, and the player can back out" {
+  tab = open_tab("/")
+  draw_arrow(tab, :mowing, :worms)
+  draw_arrow(tab, :worms, :gulls)
+  tab.click("Choose a remedy…")
+  expect tab.is_disabled("Replay the season")
+  tab.click(role(:radio, "Ban the van"))
+  expect tab.is_visible("In your diagram, nothing leads from the van to the gulls.")
+  tab.click(role(:radio, "Let the grass grow"))
+  expect tab.is_visible("In your diagram, this reaches the gulls: Mowing → Worms → Gulls.")
+  tab.click("Keep looking")
+  expect tab.count(css("dialog")) == 0 and tab.count(css(".drawn")) == 2
+}
+
+test "the replay plays by itself, can be paused, and ends with the result" {
+  tab = open_tab("/")
+  choose_remedy(tab, "Ban the van")
+  wait(1s)
+  tab.click("Pause")
+  wait(1m)
+  expect tab.texts(css(".today")) == ["Week 1, Tuesday"]
+  expect headline(tab) == "The same season, twice"
+
+  tab.click("Play")
+  wait(20s)
+  expect headline(tab) == "No change: gulls on 108 days, either way"
+  expect tab.texts(css(".score")) == List.filled(2, "Gulls on 108 of 182 days")
+
+  tab.click("Play")
+  expect tab.texts(css(".today")) == ["Week 1, Monday"]
+}
+
+test "a remedy that backfires says so" {
+  tab = open_tab("/")
+  choose_remedy(tab, "Scatter worms")
+  tab.click("Skip to the end")
+  expect headline(tab).starts_with("Gull days rose from 108 to ")
+}
+
+test "the replay is of the season that was watched, and its figures agree with its marks" {
+  tab = open_tab("/")
+  run_trial(tab, :rain, true)
+  watched = marked_days(tab)
+  choose_remedy(tab, "Sweep up the worms")
+  tab.click("Skip to the end")
+
+  (untouched, remedied) = (lane(tab, "untouched"), lane(tab, "remedied"))
+  expect untouched[..56] == watched[..56]
+  for index, factor in Factor.all {
+    (before, after) = (untouched.map(day => day.has(factor)), remedied.map(day => day.has(factor)))
+    changed = List.filled_by(182, date => before[date] != after[date]).count(it => it)
+    expect (changed == 0) == (factor is :rain | :mowing | :boats)
+    expect tab.texts(css(".totals div:nth-child({index + 1}) dd")) == [
+      "{before.count(it => it)} → {after.count(it => it)} days",
+      if changed == 0 { "Every day the same" } else { "{changed} days changed" },
+    ]
+  }
+
+  gull_days = remedied.count(day => day.has(:gulls))
+  expect headline(tab) == "Gull days fell from 108 to {gull_days}"
+  expect tab.texts(css(".score b")) == ["108", "{gull_days}"]
+
+  tab.type("Day to show", "55")
+  expect pictured(tab, selector: ".untouched") == untouched[55]
+  expect pictured(tab, selector: ".remedied") == remedied[55]
+}

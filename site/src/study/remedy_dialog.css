@@ -1,0 +1,26 @@
+.remedies { width: min(36rem, 100% - 1.5rem); max-width: none }
+form { gap: 0.8rem }
+h2 { font: 700 1.5rem var(--font-heading) }
+p { color: var(--muted-foreground); font-size: 0.9rem }
+.prediction { min-height: 1.5em; color: var(--foreground) }
+fieldset { display: grid; grid-template-columns: 1fr 1fr; gap: 0.5rem; margin: 0; padding: 0; border: 0 }
+
+label {
+  display: flex;
+  align-items: center;
+  gap: 0.6rem;
+  width: auto;
+  padding: 0.5rem 0.7rem;
+  border: 1px solid var(--border);
+  border-radius: var(--radius);
+  line-height: 1.25;
+  cursor: pointer;
+}
+
+label:has(:checked) { border-color: var(--forced); background: var(--forced-wash) }
+input { flex: none; margin: 0 }
+small { display: block; color: var(--muted-foreground) }
+
+@media (width < 30rem) {
+  label :global(.factor-icon) { display: none }
+}

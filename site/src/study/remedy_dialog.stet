@@ -1,0 +1,53 @@
+// Asks for the remedy, which ends the inquiry.
+import widgets/dialog
+import ../game
+import ../parts/factor_icon { FactorIcon }
+import ../rules/diagram { Diagram }
+import ../rules/outcome { remedies }
+import ../rules/season { Remedy }
+import ../words { describe_chain, measure_for, on_or_off }
+
+pub view RemedyDialog(on.close) {
+  var chosen: Remedy? = none
+
+  <dialog.Dialog aria-label="Choose a remedy" class="remedies" on.close={on.close()}>
+    <form on.submit={game.decide(@chosen else return)}>
+      <h2>"What should the manager do?"</h2>
+      <p>
+        "The whole season will be replayed with your remedy in force. That ends the inquiry, and your diagram is marked as it stands."
+      </p>
+      <fieldset aria-label="Remedies">
+        for remedy in remedies key measure_for(remedy) {
+          <label>
+            <input
+              type="radio"
+              name="remedy"
+              aria-label={measure_for(remedy)}
+              checked={@chosen == remedy}
+              on.change={@chosen = remedy}
+            />
+            <FactorIcon factor={remedy.factor}/>
+            <span>
+              {measure_for(remedy)} <small>"{remedy.factor.label} {on_or_off(remedy.is_on)}"</small>
+            </span>
+          </label>
+        }
+      </fieldset>
+      <p class="prediction" role="status">{prediction(@chosen, game.inquiry.sketch)}</p>
+      <footer>
+        <button type="button" on.click={on.close()}>"Keep looking"</button>
+        <button class="primary" disabled={@chosen is none}>"Replay the season"</button>
+      </footer>
+    </form>
+  </dialog.Dialog>
+}
+
+fn prediction(chosen: Remedy?, sketch: Diagram) -> Text {
+  remedy = chosen
+    else return "Nobody can buy a summer's weather, and planes can't land on a netted runway."
+  if not sketch.leads_to(remedy.factor, :gulls) {
+    return "In your diagram, nothing leads from the {remedy.factor.name} to the gulls."
+  }
+
+  "In your diagram, this reaches the gulls: {describe_chain(sketch.chain(remedy.factor, :gulls))}."
+}
