@@ -4,6 +4,7 @@ import ../game
 import ../rules/outcome { gull_days }
 import ../rules/season { Remedy, season_days }
 import ./replay { Replay }
+import ./reveal { Reveal }
 
 const last_date = season_days - 1
 
@@ -53,13 +54,18 @@ pub view Ending(remedy: Remedy) {
           <Icon name={icons.play}/>"Play"
         }
       </button>
-      if not @has_finished {
+      if @has_finished {
+        <button class="primary" on.click={Window.scroll_to("reveal")}>
+          <Icon name={icons.arrow_down}/>"See the truth"
+        </button>
+      } else {
         <button on.click={stop_at(last_date)}>
           <Icon name={icons.skip_forward}/>"Skip to the end"
         </button>
       }
     </header>
     <Replay season={@season} remedy={remedy} date={@date} on.pick={stop_at(value)}/>
+    if @has_finished { <Reveal remedy={remedy}/> }
   </div>
 }
 

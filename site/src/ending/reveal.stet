@@ -1,0 +1,37 @@
+// What the player learns once the replay is over.
+import icons { Icon }
+import ../game
+import ../rules/marking { Medal }
+import ../rules/season { Remedy }
+import ./diagrams { MarkedDiagram, TrueDiagram }
+import ./league { League }
+import ./moral { explain_van }
+
+pub view Reveal(remedy: Remedy) {
+  live season = game.airfield.season
+  live sketch = game.inquiry.sketch
+
+  <div id="reveal" class="reveal">
+    <section class="verdict" aria-label="The verdict">
+      <p>{explain_van(@season.world.causes)}</p>
+      <ul class="medals">
+        for medal in Medal.all {
+          is_won = medal.is_won(@season, @sketch, remedy)
+
+          <li class.won={is_won}>
+            <Icon name={icons.star}/>
+            <span class="sr-only">
+              if is_won { "Won: " } else { "Not won: " }
+            </span>
+            {medal.title}
+          </li>
+        }
+      </ul>
+    </section>
+    <div class="pair">
+      <TrueDiagram links={game.airfield.links} sketch={@sketch}/>
+      <MarkedDiagram sketch={@sketch} truth={@season.world.causes}/>
+    </div>
+    <League season={@season} chosen={remedy}/>
+  </div>
+}
