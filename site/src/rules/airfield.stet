@@ -2,9 +2,15 @@
 import ./factor { Setting }
 import ./link { Link }
 import ./season { Remedy, Season }
+import ./uncharted { make_up_airfield }
 import ./world { World }
 
 pub data Airfield { name: Text, memo: Text, links: List<Link>, season: Season }
+
+// The first few numbers are the charted airfields, and the rest are made up.
+pub type AirfieldNumber = Int where 1 <= it <= last_number
+
+pub const last_number = 999
 
 // At every airfield, the manager wants to get rid of the falconer.
 pub const managers_remedy: Remedy = Setting { factor: :van, is_on: false }
@@ -41,4 +47,11 @@ pub fn Charted.airfield(self) -> Airfield {
   links = links_at(self)
   world = World.of(links.map(link => link.influence())) else panic("a charted airfield has no loop")
   Airfield { name: @title, memo: @memo, links, season: Season(world, @seed) }
+}
+
+pub fn Charted.number(self) -> AirfieldNumber { Int(self) + 1 }
+
+pub fn airfield_numbered(number: AirfieldNumber) -> Airfield {
+  place = Charted.all.get(number - 1) else return make_up_airfield(number)
+  place.airfield()
 }
