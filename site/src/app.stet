@@ -12,8 +12,17 @@ view Page() {
         <div><dt>"Weeks left"</dt><dd>{game.inquiry.weeks_left()}</dd></div>
       </dl>
     </header>
+    if game.is_save_unreadable {
+      <p class="alert warning" role="alert">
+        "Your saved game couldn't be read, so this is a fresh one."
+      </p>
+    }
     <main>
-      if game.inquiry.remedy is some(remedy) { <Ending remedy={remedy}/> } else { <Study/> }
+      if game.inquiry.remedy is some(remedy) {
+        <Ending key={game.number} remedy={remedy}/>
+      } else {
+        <Study key={game.number}/>
+      }
     </main>
   </div>
 }

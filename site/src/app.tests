@@ -1,4 +1,5 @@
-import test_tabs { css, open_tab }
+import test_tabs { css, open_tab, wait }
+import ./helpers { choose_remedy, draw_arrow, has_arrow, marked_days, purse, run_trial, watch_week }
 
 with test_tabs
 
@@ -8,4 +9,63 @@ test "the page opens on the last day of the log" {
   expect tab.attribute(css(".scene svg"), "aria-label")
     == "A day of mowing, worms, boats, van and gulls"
   expect tab.is_visible(css(".actor.gulls")) and not tab.is_visible(css(".actor.rain"))
+}
+
+test "the weeks, the arrows and the remedy all outlast a reload" {
+  tab = open_tab("/")
+  run_trial(tab, :worms, false)
+  watch_week(tab)
+  draw_arrow(tab, :worms, :gulls)
+  log = marked_days(tab)
+  tab.reload()
+  expect marked_days(tab) == log and has_arrow(tab, :worms, :gulls)
+  expect purse(tab) == ["£2,130", "16"]
+
+  choose_remedy(tab, "Sweep up the worms")
+  tab.reload()
+  tab.click("Skip to the end")
+  expect tab.is_visible("Gull days fell from 108 to 11")
+}
+
+test "a reload in the middle of a week loses none of its days" {
+  tab = open_tab("/")
+  tab.click("Force on, £100")
+  tab.reload()
+  expect tab.texts(css("figcaption")) == ["Week 9, Sunday · van forced on"]
+}
+
+test "two tabs share one budget, and can't draw a loop between them" {
+  (one, other) = (open_tab("/"), open_tab("/"))
+  one.click("Force on, £100")
+  other.click("Watch a week, £20")
+  draw_arrow(one, :van, :gulls)
+  draw_arrow(other, :gulls, :van)
+  wait(3s)
+  for tab in [one, other] {
+    expect purse(tab) == ["£2,280", "16"]
+    expect has_arrow(tab, :van, :gulls) and not has_arrow(tab, :gulls, :van)
+  }
+}
+
+fn save_with(bought: Str, sketch: Str) -> Text {
+  `{"inquiries":[[1,{"bought":[` + bought + `],"sketch":[` + sketch + `]}]]}`
+}
+
+test "a saved game that breaks the rules isn't loaded" {
+  trial = `{"trial":{"factor":"rain","is_on":true}}`
+  arrow = `{"from":"van","to":"gulls"}`
+  tab = open_tab("/")
+  tab.store(:local, "gulls", save_with(trial, arrow))
+  tab.reload()
+  expect purse(tab) == ["£2,000", "17"] and tab.count(css(".alert")) == 0
+
+  looped = save_with(trial, arrow + `,{"from":"gulls","to":"van"}`)
+  overspent = save_with(List.filled(7, trial).join(","), arrow)
+  overrun = save_with(List.filled(19, `"watched"`).join(","), arrow)
+  for save in [looped, overspent, overrun] {
+    tab.store(:local, "gulls", save)
+    tab.reload()
+    expect purse(tab) == ["£2,400", "18"]
+    expect tab.is_visible("Your saved game couldn't be read, so this is a fresh one.")
+  }
 }

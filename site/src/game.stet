@@ -1,18 +1,32 @@
-// The page's state: which airfield is being studied, and how far the player has got.
-import ./rules/airfield { Charted }
+// The page's state: which airfield is being studied, and how far the player has got at each.
+import json { Json }
+import storage
+import ./rules/airfield { AirfieldNumber, airfield_numbered }
 import ./rules/diagram { Arrow }
 import ./rules/inquiry { Inquiry }
 import ./rules/season { Remedy, Week }
 
-pub var inquiry = Inquiry()
+// Only the player's choices are saved. The days are worked out again from the airfield's number.
+data Career { current: AirfieldNumber = 1, inquiries: Map<AirfieldNumber, Inquiry> = Map() }
+Career is Json
 
-pub live airfield = Charted.saltings.airfield()
+live career = storage.slot("gulls", Career {})
+
+pub live is_save_unreadable = @career.is_unreadable
+pub live number = @career.value.current
+pub live airfield = airfield_numbered(@number)
+pub live inquiry = @career.value.inquiries.get(@number) else Inquiry()
 pub live log = @airfield.season.log(@inquiry.weeks())
 
-pub fn buy(week: Week) { @inquiry.buy(week) }
+fn change_inquiry<E>(change: pure fn(edit Inquiry) fails E) fails E {
+  shown = @number
+  @career.change(it => change(edit it.inquiries.get_or_insert(shown, Inquiry())))
+}
 
-pub fn draw(arrow: Arrow) { @inquiry.draw(arrow) }
+pub fn buy(week: Week) { change_inquiry(it => it.buy(week)) }
 
-pub fn rub_out(arrow: Arrow) { @inquiry.rub_out(arrow) }
+pub fn draw(arrow: Arrow) { change_inquiry(it => it.draw(arrow)) }
 
-pub fn decide(remedy: Remedy) { @inquiry.decide(remedy) }
+pub fn rub_out(arrow: Arrow) { change_inquiry(it => it.rub_out(arrow)) }
+
+pub fn decide(remedy: Remedy) { change_inquiry(it => it.decide(remedy)) }

@@ -1,8 +1,10 @@
 // Arrows of cause and effect that never form a loop. The player's drawing is a Diagram, and so is
 // the truth about each airfield.
+import json { Json }
 import ./factor { Factor, factor_count, per_factor }
 
 pub data Arrow { from: Factor, to: Factor }
+pub Arrow is Json
 
 pub type Refusal = already_drawn | makes_loop
 
@@ -31,6 +33,18 @@ pub fn Diagram.new() -> Diagram {
   claim every from: Factor, to: Factor { not result.leads_to(from, to) }
 
   Diagram { arrows: [], first_steps: [[none; factor_count]; factor_count] }
+}
+
+// Returns none if the arrows form a loop, or if one is repeated.
+pub fn Diagram.of(arrows: [Arrow]) -> Diagram? {
+  claim if result is some(diagram) { diagram.arrows == arrows }
+
+  var diagram = Diagram()
+  for arrow in arrows {
+    diagram.add(arrow) catch _ { return none }
+  }
+
+  diagram
 }
 
 pub fn Diagram.has(self, from: Factor, to: Factor) -> Bool { @arrows.has(Arrow { from, to }) }
@@ -89,13 +103,15 @@ fn Diagram.first_step_with(self, arrow: Arrow, from: Factor, to: Factor) -> Fact
 pub fn Diagram.remove(edit self, arrow: Arrow) {
   claim @arrows == (old @arrows).filter(other => other != arrow)
 
-  var rest = Diagram()
-  for other in @arrows {
-    if other == arrow { continue }
-    rest.add(other) catch _ { panic("part of a diagram can't have a loop") }
-  }
+  rest = @arrows.filter(other => other != arrow)
+  self = Diagram.of(rest) else panic("part of a diagram can't have a loop")
+}
 
-  self = rest
+// A diagram is saved as its arrows. Loading draws them again, and so refuses a loop.
+pub Diagram is StandIn {
+  fn stand_in(self) -> List<Arrow> { @arrows }
+
+  fn from_stand_in(take arrows: List<Arrow>) -> Diagram? { Diagram.of(arrows) }
 }
 
 // However far you follow the arrows, you never come back to where you started.

@@ -1,4 +1,5 @@
 // All that the player has decided at one airfield: the weeks bought, the arrows and the remedy.
+import json { Json }
 import ./diagram { Arrow, Diagram }
 import ./factor { Factor }
 import ./season { Remedy, Week, opening_weeks, season_weeks }
@@ -32,6 +33,8 @@ pub type Inquiry {
 } where opening_weeks + bought.size <= season_weeks
   // The player never spends more than the budget.
   claim @bought.sum(price) <= budget
+
+pub Inquiry is Json
 
 pub fn Inquiry.new() -> Inquiry { Inquiry { bought: [], sketch: Diagram(), remedy: none } }
 

@@ -1,4 +1,5 @@
 // A season's luck is rolled once, before anything is chosen. The log and every replay read it.
+import json { Json }
 import random
 import ./factor { Day, Factor, Setting, per_factor }
 import ./world { Luck, World, forcing_only_reaches_downstream }
@@ -11,6 +12,7 @@ pub const season_days = season_weeks * days_per_week
 pub const opening_weeks = 8
 
 pub type Week = watched | trial(Setting)
+pub Week is Json
 
 // One day of the log. `forced` is none if the day was only watched.
 pub data Entry { day: Day, forced: Setting? }

@@ -31,11 +31,7 @@ pub type World {
 
 // Returns none if the influences repeat an arrow, form a loop or change the weather.
 pub fn World.of(influences: [Influence]) -> World? {
-  var causes = Diagram()
-  for influence in influences {
-    causes.add(influence.arrow) catch _ { return none }
-  }
-
+  causes = try Diagram.of(influences.map(influence => influence.arrow))
   if Factor.all.any(from => causes.leads_to(from, :rain)) { return none }
 
   points =
