@@ -6,7 +6,8 @@ import ./factor { Factor, factor_count, per_factor }
 pub data Arrow { from: Factor, to: Factor }
 pub Arrow is Json
 
-pub type Refusal = already_drawn | makes_loop
+// `around` goes once round the loop that the arrow would have closed.
+pub type Refusal = already_drawn | makes_loop(around: List<Factor>)
 
 // For each pair of factors, `first_steps` has the way to set out from one to reach the other, if
 // the arrows allow it. The claims tie it to the arrows.
@@ -74,7 +75,9 @@ pub fn Diagram.add(edit self, arrow: Arrow) {
   claim if fails { identical(self, old self) } else { @arrows == old @arrows + [arrow] }
 
   if @has(arrow.from, arrow.to) { fail Refusal.already_drawn }
-  if @touches(arrow.to, arrow.from) { fail Refusal.makes_loop }
+  if @touches(arrow.to, arrow.from) {
+    fail Refusal.makes_loop([arrow.from] + @chain(arrow.to, arrow.from))
+  }
 
   spec before = self
   first_steps = per_factor(from => per_factor(to => @first_step_with(arrow, from, to)))

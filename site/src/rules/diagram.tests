@@ -10,8 +10,8 @@ test "an arrow that would close a loop is refused until the chain is broken" {
   diagram.add(arrow(:rain, :worms))
   diagram.add(arrow(:worms, :gulls))
   expect diagram.chain(:rain, :gulls) == [:rain, :worms, :gulls]
-  expect diagram.add(arrow(:gulls, :rain)) fails :makes_loop
-  expect diagram.add(arrow(:van, :van)) fails :makes_loop
+  expect diagram.add(arrow(:gulls, :rain)) fails :makes_loop([:gulls, :rain, :worms, :gulls])
+  expect diagram.add(arrow(:van, :van)) fails :makes_loop([:van, :van])
   expect diagram.add(arrow(:rain, :worms)) fails :already_drawn
 
   diagram.remove(arrow(:rain, :worms))

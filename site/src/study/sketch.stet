@@ -23,7 +23,7 @@ pub view Sketch(children: view()) {
   fn connect(arrow: Arrow) {
     @picked = none
     @notice = :drew(arrow.from)
-    game.draw(arrow) catch refusal { @notice = :refused(explain(refusal, arrow, @sketch)) }
+    game.draw(arrow) catch refusal { @notice = :refused(explain(refusal, arrow)) }
   }
 
   fn rub_out(arrow: Arrow) {
@@ -133,12 +133,10 @@ fn advice(notice: Notice, picked: Factor?, sketch: Diagram) -> Text {
   }
 }
 
-fn explain(refusal: Refusal, arrow: Arrow, sketch: Diagram) -> Text {
+fn explain(refusal: Refusal, arrow: Arrow) -> Text {
   match refusal {
     :already_drawn => "You already have {describe_arrow(arrow)}."
-    :makes_loop => {
-      around = [arrow.from] + sketch.chain(arrow.to, arrow.from)
+    :makes_loop(around) =>
       "Causes never form a loop, and that would make one: {describe_chain(around)}."
-    }
   }
 }
