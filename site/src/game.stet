@@ -15,8 +15,26 @@ live career = storage.slot("gulls", Career {})
 pub live is_save_unreadable = @career.is_unreadable
 pub live number = @career.value.current
 pub live airfield = airfield_numbered(@number)
-pub live inquiry = @career.value.inquiries.get(@number) else Inquiry()
+pub live inquiries = @career.value.inquiries
+pub live has_begun = @inquiries.has(@number)
+pub live inquiry = @inquiries.get(@number) else Inquiry()
 pub live log = @airfield.season.log(@inquiry.weeks())
+
+var restarts = 0
+
+// This changes whenever the screen should forget what it was showing.
+pub live visit = "{@number}/{@restarts}"
+
+pub fn go_to(destination: AirfieldNumber) {
+  @career.change(it => it.current = destination)
+  Window.scroll_to("top")
+}
+
+pub fn start_again(at: AirfieldNumber) {
+  @career.change(it => it.inquiries.retain((other, _) => other != at))
+  @restarts += 1
+  Window.scroll_to("top")
+}
 
 fn change_inquiry<E>(change: pure fn(edit Inquiry) fails E) fails E {
   shown = @number

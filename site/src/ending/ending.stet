@@ -8,7 +8,7 @@ import ./reveal { Reveal }
 
 const last_date = season_days - 1
 
-pub view Ending(remedy: Remedy) {
+pub view Ending(remedy: Remedy, on.travel) {
   var date = if Window.matches_media("(prefers-reduced-motion: reduce)") { last_date } else { 0 }
   var is_playing = @date < last_date
   var has_finished = not @is_playing
@@ -65,7 +65,7 @@ pub view Ending(remedy: Remedy) {
       }
     </header>
     <Replay season={@season} remedy={remedy} date={@date} on.pick={stop_at(value)}/>
-    if @has_finished { <Reveal remedy={remedy}/> }
+    if @has_finished { <Reveal remedy={remedy} on.travel={on.travel()}/> }
   </div>
 }
 

@@ -18,3 +18,5 @@
 .medals :global(svg) { width: 1.6rem; height: 1.6rem; stroke-width: 1.5 }
 .medals .won { color: var(--foreground); font-weight: 600 }
 .medals .won :global(svg) { fill: #f6c445; color: var(--forced) }
+
+footer { display: flex; flex-wrap: wrap; justify-content: center; gap: 0.6rem; padding-block: 0.8rem }

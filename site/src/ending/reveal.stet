@@ -1,13 +1,14 @@
 // What the player learns once the replay is over.
 import icons { Icon }
 import ../game
+import ../rules/airfield { AirfieldNumber }
 import ../rules/marking { Medal }
 import ../rules/season { Remedy }
 import ./diagrams { MarkedDiagram, TrueDiagram }
 import ./league { League }
 import ./moral { explain_van }
 
-pub view Reveal(remedy: Remedy) {
+pub view Reveal(remedy: Remedy, on.travel) {
   live season = game.airfield.season
   live sketch = game.inquiry.sketch
 
@@ -33,5 +34,13 @@ pub view Reveal(remedy: Remedy) {
       <MarkedDiagram sketch={@sketch} truth={@season.world.causes}/>
     </div>
     <League season={@season} chosen={remedy}/>
+    <footer>
+      <button on.click={on.travel()}>"All airfields"</button>
+      if AirfieldNumber.of(game.number + 1) is some(next) {
+        <button class="primary" on.click={game.go_to(next)}>
+          "On to the next airfield"<Icon name={icons.arrow_right}/>
+        </button>
+      }
+    </footer>
   </div>
 }

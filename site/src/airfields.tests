@@ -1,0 +1,88 @@
+import test_tabs { BrowserTab, css, open_tab, wait }
+import ./helpers { choose_remedy, draw_arrow, has_arrow, marked_days, purse, run_trial }
+
+with test_tabs
+
+const number_field = "Go further afield. A friend who picks the same number gets the same puzzle."
+
+fn open_list(tab: BrowserTab) { tab.click(css(".masthead button")) }
+
+fn place_name(tab: BrowserTab) -> Text { tab.texts(css(".masthead button")).join("") }
+
+fn go_to_number(tab: BrowserTab, number: Str) {
+  open_list(tab)
+  tab.type(number_field, number)
+  tab.click("Go")
+}
+
+test "each airfield keeps its own progress, which the list shows" {
+  tab = open_tab("/")
+  choose_remedy(tab, "Sweep up the worms")
+  tab.click("Skip to the end")
+  tab.click("On to the next airfield")
+  expect place_name(tab) == "Herring Point"
+  run_trial(tab, :boats, false)
+  draw_arrow(tab, :boats, :gulls)
+
+  go_to_number(tab, " 42 ")
+  expect place_name(tab) == "Sprat Ness" and purse(tab) == ["£2,400", "18"]
+  open_list(tab)
+  expect tab.texts(css(".choice b")) == ["Saltings", "Herring Point", "Kestrel Down", "Sprat Ness"]
+  expect tab.texts(css(".choice small"))
+    == ["2 of 3 stars", "17 weeks left", "Not begun", "Not begun"]
+
+  tab.click(css(".choice", showing: "Herring Point"))
+  expect purse(tab) == ["£2,100", "17"] and has_arrow(tab, :boats, :gulls)
+}
+
+test "a number that isn't an airfield's is refused" {
+  tab = open_tab("/")
+  for number in ["", "0", "1000", "ten", "4.5"] {
+    go_to_number(tab, number)
+    expect tab.is_visible("Airfields are numbered from 1 to 999.")
+    tab.click("Close")
+  }
+
+  expect place_name(tab) == "Saltings"
+}
+
+test "a surprise is a made-up airfield" {
+  tab = open_tab("/")
+  open_list(tab)
+  tab.click("Surprise me")
+  expect not ["Saltings", "Herring Point", "Kestrel Down"].has(place_name(tab))
+}
+
+test "the last airfield has no next one" {
+  tab = open_tab("/")
+  go_to_number(tab, "999")
+  choose_remedy(tab, "Ban the van")
+  tab.click("Skip to the end")
+  expect tab.texts(css(".reveal > footer button")) == ["All airfields"]
+}
+
+test "leaving in the middle of a week hides no days at the next airfield" {
+  tab = open_tab("/")
+  tab.click("Force on, £100")
+  go_to_number(tab, "2")
+  expect tab.texts(css("figcaption")) == ["Week 8, Sunday · watched"]
+  wait(1s)
+  expect tab.texts(css("figcaption")) == ["Week 8, Sunday · watched"]
+  expect not tab.is_disabled("Force on, £100")
+}
+
+test "starting again asks first, and then brings back the same season" {
+  tab = open_tab("/")
+  opening = marked_days(tab)
+  draw_arrow(tab, :van, :gulls)
+  tab.click("Force on, £100")
+  open_list(tab)
+  tab.click("Start Saltings again")
+  tab.click("Cancel")
+  expect purse(tab) == ["£2,300", "17"]
+
+  tab.click("Start Saltings again")
+  tab.click("Start again")
+  expect purse(tab) == ["£2,400", "18"] and not has_arrow(tab, :van, :gulls)
+  expect marked_days(tab) == opening and tab.count(css("dialog")) == 0
+}
