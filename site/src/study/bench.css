@@ -22,7 +22,7 @@
 .watched { --source: var(--watched); background: var(--watched-wash) }
 .forced { --source: var(--forced); background: var(--forced-wash) }
 
-h3 { display: flex; flex-wrap: wrap; align-items: center; gap: 0 0.4rem; color: var(--source); font: 700 0.9rem var(--font-sans) }
+h3 { margin: 0; display: flex; flex-wrap: wrap; align-items: center; gap: 0 0.4rem; color: var(--source); font: 700 0.9rem var(--font-sans) }
 h3 small { margin-inline-start: auto; color: inherit; font-size: 0.8rem; font-weight: 400 }
 
 footer { display: flex; flex-wrap: wrap; align-items: center; gap: 0.4rem 1rem; font-size: 0.85rem }

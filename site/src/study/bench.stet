@@ -4,7 +4,7 @@ import widgets/tabs
 import ../parts/factor_icon { FactorName }
 import ../rules/factor { Factor, Setting, settings }
 import ../rules/season { Entry, Week }
-import ../words { describe_setting }
+import ../words { describe_setting, on_or_off }
 import ./counts { Counts }
 import ./offer { Offer }
 
@@ -47,7 +47,7 @@ pub view Bench(log: [Entry], is_playing: Bool, on.buy: Week) {
         <h3>
           <Icon name={icons.flask_conical}/>
           "Forced days"
-          <small>"What follows from the {@suspect.name}?"</small>
+          <small>{trial_prompt(log, @suspect)}</small>
         </h3>
         <Offer weeks={@trials} is_playing={is_playing} on.buy={on.buy(value)}/>
         <Counts log={log} source={:forced} cause={@suspect} only={@only}/>
@@ -60,6 +60,18 @@ pub view Bench(log: [Entry], is_playing: Bool, on.buy: Week) {
       </p>
     </footer>
   </section>
+}
+
+// A gap needs both a trial that forces the suspect on and one that forces it off.
+fn trial_prompt(log: [Entry], suspect: Factor) -> Text {
+  untried = [true, false].filter(is_on => {
+    not log.any(entry => entry.forced == Setting { factor: suspect, is_on })
+  })
+
+  match untried {
+    [is_on] => "Force it {on_or_off(is_on)} too, to compare."
+    else => "What follows from the {suspect.name}?"
+  }
 }
 
 view DayFilter(suspect: Factor, edit only: Setting?) {

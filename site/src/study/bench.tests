@@ -112,3 +112,11 @@ test "nothing can be bought after the season's last week" {
   expect tab.texts(css(".offer small")) == List.filled(3, "The season is over")
   expect tab.texts(css("figcaption")) == ["Week 26, Sunday · watched"]
 }
+
+test "after one trial, the player is told to force the suspect the other way" {
+  tab = open_tab("/")
+  run_trial(tab, :boats, false)
+  expect tab.is_visible("Force it on too, to compare.")
+  run_trial(tab, :boats, true)
+  expect tab.is_visible("What follows from the boats?")
+}
