@@ -25,7 +25,7 @@
 
 @media screen and (prefers-color-scheme: dark) {
   :root {
-    --paper: #11161a;
+    --paper: #0f0d0b;
     --note: #26241b;
     --note-edge: #4a4430;
     --watched: #8cc6de;

@@ -1,7 +1,7 @@
 .airfields { width: min(32rem, 100% - 1.5rem); max-width: none }
 h2 { font: 700 1.5rem var(--font-heading) }
 p:not(.danger), label { color: var(--muted-foreground); font-size: 0.9rem; font-weight: 400 }
-ul { display: grid; gap: 0.4rem; margin-block: 0; padding: 0; list-style: none }
+ul { display: grid; gap: 0.4rem; margin-block: 0 1.2rem; padding: 0; list-style: none }
 li { margin: 0 }
 
 .choice {

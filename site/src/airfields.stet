@@ -74,7 +74,7 @@ view NumberForm(on.go: AirfieldNumber) {
 
   <form on.submit={submit()}>
     <label for="airfield-number">
-      "Go further afield. A friend who picks the same number gets the same puzzle."
+      "Or pick a number. A friend who picks it gets the same puzzle."
     </label>
     <div class="row">
       <input

@@ -3,7 +3,7 @@ import ./helpers { choose_remedy, draw_arrow, has_arrow, marked_days, purse, run
 
 with test_tabs
 
-const number_field = "Go further afield. A friend who picks the same number gets the same puzzle."
+const number_field = "Or pick a number. A friend who picks it gets the same puzzle."
 
 fn open_list(tab: BrowserTab) { tab.click(css(".masthead button")) }
 

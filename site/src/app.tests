@@ -69,3 +69,22 @@ test "a saved game that breaks the rules isn't loaded" {
     expect tab.is_visible("Your saved game couldn't be read, so this is a fresh one.")
   }
 }
+
+test "every screen fits a small phone" {
+  tab = open_tab("/")
+  tab.resize(360, 740)
+  run_trial(tab, :mowing, true)
+  expect not tab.overflows_horizontally(css("html"))
+  expect not tab.overflows_horizontally(css(".watched .counts"))
+
+  choose_remedy(tab, "Ban the van")
+  tab.click("Skip to the end")
+  expect not tab.overflows_horizontally(css("html"))
+  expect not tab.overflows_horizontally(css(".league > div"))
+}
+
+test "clicking at random never breaks the page" {
+  set_time_limit(2m)
+  tab = open_tab("/")
+  tab.run_random_steps(150)
+}

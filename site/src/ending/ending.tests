@@ -1,4 +1,4 @@
-import test_tabs { BrowserTab, css, open_tab, role, wait }
+import test_tabs { BrowserTab, css, open_blank_tab, open_tab, role, wait }
 import ../helpers { choose_remedy, draw_arrow, marked_days, pictured, run_trial }
 import ../rules/factor { Factor }
 
@@ -75,4 +75,13 @@ test "the replay is of the season that was watched, and its figures agree with i
   tab.type("Day to show", "55")
   expect pictured(tab, selector: ".untouched") == untouched[55]
   expect pictured(tab, selector: ".remedied") == remedied[55]
+}
+
+test "for someone who asks for less motion, the replay waits at its end" {
+  tab = open_blank_tab()
+  tab.set_reduced_motion(true)
+  tab.visit("/")
+  choose_remedy(tab, "Sweep up the worms")
+  expect headline(tab) == "Gull days fell from 108 to 11"
+  expect tab.is_visible("Play")
 }

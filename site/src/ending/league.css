@@ -10,6 +10,8 @@
 .worse { color: var(--wrong) }
 
 @media (width < 40rem) {
+  .league :global(table) { table-layout: fixed; width: 100% }
+  .league :global(:is(th, td)) { padding: 0.2rem 0.3rem; font-size: 0.82rem; white-space: normal }
   .league :global(th:nth-child(2)) { width: 28% }
-  .league :global(:is(th, td)) { padding-inline: 0.3rem; font-size: 0.82rem }
+  .league :global(th:nth-child(3)) { width: 20% }
 }

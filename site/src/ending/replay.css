@@ -17,3 +17,7 @@
 .totals dt { color: inherit }
 .totals dd { margin: 0; font-variant-numeric: tabular-nums }
 .totals dd:last-child { width: 100%; color: var(--muted-foreground); font-size: 0.78rem }
+
+@media (width < 76rem) {
+  .totals div { flex-direction: column }
+}

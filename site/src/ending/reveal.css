@@ -20,3 +20,7 @@
 .medals .won :global(svg) { fill: #f6c445; color: var(--forced) }
 
 footer { display: flex; flex-wrap: wrap; justify-content: center; gap: 0.6rem; padding-block: 0.8rem }
+
+@media (width < 44rem) {
+  .medals { flex-direction: column }
+}

@@ -1,5 +1,5 @@
-.scene { position: relative; margin: 0; overflow: hidden; border-radius: var(--radius) }
-svg { display: block; width: 100%; background: linear-gradient(#86c3e0, #e6f2ec 42%) }
+.scene { position: relative; display: grid; margin: 0; overflow: hidden; border-radius: var(--radius) }
+svg { display: block; width: 100%; min-height: 100%; background: linear-gradient(#86c3e0, #e6f2ec 42%) }
 
 figcaption {
   position: absolute;

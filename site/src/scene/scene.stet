@@ -7,7 +7,12 @@ import ./scenery { Cloud, Land, Sea }
 // `children` is the caption.
 pub view Scene(day: Day, children: view()) {
   <figure class="scene">
-    <svg viewBox="0 0 960 360" role="img" aria-label={describe_day(day)}>
+    <svg
+      viewBox="0 0 960 360"
+      preserveAspectRatio="xMinYMid slice"
+      role="img"
+      aria-label={describe_day(day)}
+    >
       <circle class="sun" class.is-hidden={day.has(:rain)} cx="860" cy="56" r="28"/>
       <g fill="#ffffff" opacity="0.8">
         <Cloud x={330} y={44} scale={0.8}/>

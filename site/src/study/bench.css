@@ -1,4 +1,5 @@
-.bench > header { align-items: center; justify-content: space-between }
+.bench { justify-content: space-between }
+.bench > header { row-gap: 0.5rem; align-items: center; justify-content: space-between }
 .bench :global([role="tablist"]) { gap: 0.25rem; border: 0; box-shadow: none }
 
 .bench :global([role="tab"]) {

@@ -12,5 +12,5 @@
   .drawn:hover { --dashes: 5 4; color: var(--wrong) }
 }
 
-p { min-height: 2.6em; color: var(--muted-foreground); font-size: 0.82rem; line-height: 1.3; text-align: center }
+p { margin: 0; min-height: 2.6em; color: var(--muted-foreground); font-size: 0.82rem; line-height: 1.3; text-align: center }
 p.refused { color: var(--wrong); font-weight: 600 }

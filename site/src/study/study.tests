@@ -27,3 +27,17 @@ test "picking a day in the log shows it in the picture" {
     expect pictured(tab) == marked_days(tab)[date]
   }
 }
+
+test "pressing on the log picks the day that's under the pointer" {
+  tab = open_tab("/")
+  lane = css(".lanes[data-factor=worms]")
+  day_width = tab.bounding_box(lane).width / 182.0
+  for (date, caption) in [
+    (1.5, "Week 1, Tuesday"), (30.5, "Week 5, Wednesday"), (54.5, "Week 8, Saturday"),
+  ] {
+    tab.point_at("Day to show", date * day_width, 60)
+    tab.pointer_down()
+    tab.pointer_up()
+    expect tab.texts(css("figcaption b")) == [caption]
+  }
+}
