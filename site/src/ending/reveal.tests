@@ -34,6 +34,9 @@ test "the truth is told, and each of the player's arrows is marked" {
     "Van → Gulls Backwards. It runs Gulls → Van.",
     "Boats → Mowing Neither of these causes the other.",
   ]
+  expect ["right", "indirect", "backwards", "unfounded"].all(
+    mark => tab.count(css(".marked .{mark} .shaft")) == 1
+  )
   expect tab.texts(css(".medals .won")) == ["Won: Beat the manager"]
 }
 
@@ -57,6 +60,7 @@ test "agreeing with the manager wins nothing, and the league shows what would ha
     "Book the van daily", "Ban the van Yours Manager's", "Mow every day", "Scatter worms",
   ]
 
+  expect tab.attribute(css(".league tr:has(.yours) .bar"), "style") == "width: 59%;"
   (swept, grown) = (gull_days_with(:worms, false), gull_days_with(:mowing, false))
   (mown, scattered) = (gull_days_with(:mowing, true), gull_days_with(:worms, true))
   expect tab.texts(css(".league td:nth-child(2)"))

@@ -120,3 +120,10 @@ test "after one trial, the player is told to force the suspect the other way" {
   run_trial(tab, :boats, true)
   expect tab.is_visible("What follows from the boats?")
 }
+
+test "a bar is as long as its share of the days" {
+  tab = open_tab("/")
+  row = ".watched tbody tr:nth-child(1)"
+  expect tab.attribute(css("{row} td:nth-child(2) .bar"), "style") == "width: 94%;"
+  expect tab.attribute(css("{row} td:nth-child(3) .bar"), "style") == "width: 5%;"
+}

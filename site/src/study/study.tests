@@ -1,5 +1,5 @@
 import test_tabs { css, open_tab }
-import ../helpers { marked_days, pictured }
+import ../helpers { marked_days, pictured, run_trial }
 import ../rules/airfield { Charted }
 import ../rules/factor { Factor }
 
@@ -40,4 +40,15 @@ test "pressing on the log picks the day that's under the pointer" {
     tab.pointer_up()
     expect tab.texts(css("figcaption b")) == [caption]
   }
+}
+
+test "a trial is framed in its own week and row, and the cursor is on the latest day" {
+  tab = open_tab("/")
+  run_trial(tab, :boats, false)
+  lane = tab.bounding_box(css(".lanes[data-factor=boats]"))
+  (frame, cursor) = (tab.bounding_box(css(".held")), tab.bounding_box(css(".cursor")))
+  day_width = lane.width / 182.0
+  expect (frame.y - lane.y).abs() < 1.0
+  expect (frame.x - lane.x - 56.0 * day_width).abs() < 1.0
+  expect (cursor.x - lane.x - 62.0 * day_width).abs() < 1.0
 }
