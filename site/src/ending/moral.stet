@@ -1,5 +1,5 @@
 // Says why the van and the gulls turned up together.
-import ../rules/diagram { Diagram }
+import ../rules/diagram { Arrow, Diagram }
 import ../rules/factor { Factor }
 
 pub fn explain_van(truth: Diagram) -> Text {
@@ -17,7 +17,10 @@ pub fn explain_van(truth: Diagram) -> Text {
 
 // Of the factors that lead to both the van and the gulls, returns one that leads to none of the
 // rest.
-fn common_cause(truth: Diagram) -> Factor? {
+fn common_cause(whole_truth: Diagram) -> Factor? {
+  // Whatever only reaches the gulls by way of the van is no cause of the manager's mistake.
+  var truth = copy whole_truth
+  truth.remove(Arrow { from: :van, to: :gulls })
   shared =
     Factor.all.filter(factor => truth.leads_to(factor, :van) and truth.leads_to(factor, :gulls))
   shared.first_where(factor => not shared.any(other => truth.leads_to(factor, other)))

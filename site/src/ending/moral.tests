@@ -7,3 +7,11 @@ test "each airfield has its own reason for the manager's mistake" {
     "The van drives gulls away. It only looked guilty because both depend on the mowing.",
   ]
 }
+
+test "a factor that only acts on the van isn't blamed for the manager's mistake" {
+  truth = Diagram.of([
+    Arrow { from: :rain, to: :van }, Arrow { from: :van, to: :gulls },
+    Arrow { from: :boats, to: :van }, Arrow { from: :boats, to: :gulls },
+  ]) else panic("there's no loop")
+  expect explain_van(truth).ends_with("both depend on the boats.")
+}
