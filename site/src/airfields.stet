@@ -11,11 +11,8 @@ const first_uncharted = Charted.all.size + 1
 
 pub view AirfieldsDialog(on.close) {
   // The charted airfields are always listed, and so is any other at which a game has begun.
-  live numbers = Set.of(
-    Charted.all.map(place => place.number()) + game.inquiries.keys() + [game.number]
-  )
-    .keys()
-    .sorted()
+  live listed = Charted.all.map(place => place.number()) + game.inquiries.keys() + [game.number]
+  live numbers = Set.of(@listed).keys().sorted()
 
   fn go_to(number: AirfieldNumber) {
     game.go_to(number)
@@ -86,10 +83,7 @@ view NumberForm(on.go: AirfieldNumber) {
         on.input={@is_refused = false}
       />
       <button>"Go"</button>
-      <button
-        type="button"
-        on.click={on.go(first_uncharted + Random.below(last_number - first_uncharted + 1))}
-      >
+      <button type="button" on.click={on.go(any_uncharted())}>
         <Icon name={icons.dices}/>"Surprise me"
       </button>
     </div>
@@ -97,6 +91,10 @@ view NumberForm(on.go: AirfieldNumber) {
       <p class="danger" role="alert">"Airfields are numbered from 1 to {last_number}."</p>
     }
   </form>
+}
+
+fn any_uncharted() -> AirfieldNumber {
+  first_uncharted + Random.below(last_number - first_uncharted + 1)
 }
 
 // Returns whether the airfield was started again.

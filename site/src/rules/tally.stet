@@ -10,8 +10,8 @@ pub data Group { source: Source, cause: Setting, only: Setting? = none }
 // Something happened on `hits` of these `days`.
 pub data Count { hits: Size, days: Size } where hits <= days
 
-// How often `effect` happened with some cause on, and with it off.
-pub data Comparison { effect: Factor, when_on: Count, when_off: Count }
+// How often something happened with its supposed cause on, and with it off.
+pub data Comparison { when_on: Count, when_off: Count }
 
 pub type Verdict = more | perhaps_more | could_be_luck | perhaps_less | less | nothing_to_compare
 
@@ -59,11 +59,7 @@ pub fn compare(
 ) -> Comparison {
   with_cause = Group { source, cause: Setting { factor: cause, is_on: true }, only }
   without_cause = Group { source, cause: Setting { factor: cause, is_on: false }, only }
-  Comparison {
-    effect,
-    when_on: with_cause.count(log, effect),
-    when_off: without_cause.count(log, effect),
-  }
+  Comparison { when_on: with_cause.count(log, effect), when_off: without_cause.count(log, effect) }
 }
 
 // No forced day moves a figure for watched days, and no watched day moves one for forced days.

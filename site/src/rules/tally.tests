@@ -38,7 +38,7 @@ test "a filter narrows both sources" {
 
 fn verdict_of(on: (Size, Size), off: (Size, Size)) -> Verdict {
   when_on = Count { hits: on.0, days: on.1 }
-  Comparison { effect: :gulls, when_on, when_off: Count { hits: off.0, days: off.1 } }.verdict()
+  Comparison { when_on, when_off: Count { hits: off.0, days: off.1 } }.verdict()
 }
 
 test "between two single weeks, a gap of four days is a hint, and five is convincing" {

@@ -56,7 +56,7 @@ pub view Bench(log: [Entry], is_playing: Bool, on.buy: Week) {
     <footer>
       <DayFilter suspect={@suspect} only={edit @only}/>
       <p>
-        "If a gap vanishes when you hold a third thing still, the link may run through that. “Unclear” means that luck could easily explain a gap, and “?” that it still might."
+        "If a gap vanishes when you hold a third thing still, that thing may be behind it. “Unclear” means that luck could easily explain a gap, and “?” that it still might."
       </p>
     </footer>
   </section>

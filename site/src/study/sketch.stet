@@ -123,7 +123,7 @@ fn advice(notice: Notice, picked: Factor?, sketch: Diagram) -> Text {
   }
 
   match notice {
-    :how_to_draw => "Drag from a cause to something that it makes more or less likely, or pick one and then the other."
+    :how_to_draw => "Drag from a cause to what it directly makes more or less likely. Or pick one, then the other."
     :drew(cause) => {
       downstream = Factor.all.filter(effect => sketch.leads_to(cause, effect))
       "If you're right, forcing the {cause.name} would reach {list_factors(downstream)}. Press an arrow to rub it out."
