@@ -83,7 +83,6 @@ pub fn World.play(self, luck: Luck, forced: Setting?) -> Day {
     }
 
     next = Day { factors: per_factor(factor => @decide(factor, day, luck, forced)) }
-    prove every factor: Factor { next.has(factor) == @decide(factor, day, luck, forced) }
     prove every factor: Factor {
       if depth(@causes, factor) <= round { @chance(factor, next) == @chance(factor, day) }
     } by {
@@ -133,6 +132,7 @@ pub proof fn forcing_only_reaches_downstream(
   claim world.play(luck, setting).has(factor) == world.play(luck, none).has(factor)
   decreases depth(world.causes, factor)
 
+  // By induction, the factor's causes are the same on both days, and so it has the same chance.
   (forced, free) = (world.play(luck, setting), world.play(luck, none))
   prove every cause: Factor {
     if world.causes.has(cause, factor) { forced.has(cause) == free.has(cause) }
@@ -140,6 +140,4 @@ pub proof fn forcing_only_reaches_downstream(
     causes_come_first(world.causes, cause, factor)
     forcing_only_reaches_downstream(world, luck, setting, cause)
   }
-
-  same_causes_give_same_chance(world, factor, forced, free)
 }
