@@ -86,3 +86,15 @@ test "starting again asks first, and then brings back the same season" {
   expect purse(tab) == ["£2,400", "18"] and not has_arrow(tab, :van, :gulls)
   expect marked_days(tab) == opening and tab.count(css("dialog")) == 0
 }
+
+test "starting one airfield again leaves the others as they were" {
+  tab = open_tab("/")
+  run_trial(tab, :van, true)
+  go_to_number(tab, "2")
+  run_trial(tab, :rain, true)
+  open_list(tab)
+  tab.click("Start Herring Point again")
+  tab.click("Start again")
+  open_list(tab)
+  expect tab.texts(css(".choice small")) == ["17 weeks left", "Not begun", "Not begun"]
+}

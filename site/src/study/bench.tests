@@ -127,3 +127,11 @@ test "a bar is as long as its share of the days" {
   expect tab.attribute(css("{row} td:nth-child(2) .bar"), "style") == "width: 94%;"
   expect tab.attribute(css("{row} td:nth-child(3) .bar"), "style") == "width: 5%;"
 }
+
+test "each size and direction of gap has its own word" {
+  tab = open_tab("/")
+  gaps = css(".source.watched td:nth-child(4)")
+  expect tab.texts(gaps) == ["▲ More", "▽ Less?", "▲ More", "▲ More", "△ More?"]
+  tab.click(role(:tab, "Worms"))
+  expect cells(tab, "watched", 3) == ["Boats", "15 of 36", "16 of 20", "▼ Less"]
+}
