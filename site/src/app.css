@@ -25,7 +25,7 @@ h1 { margin: 0; font-size: 1.8rem }
 
 /* On a phone the title has a line to itself, which scrolls away. */
 @media (width < 48rem) {
-  .masthead { top: -2.6rem; gap: 0; padding-block: 0 0.2rem }
+  .masthead { top: -2.35rem; gap: 0; padding-block: 0 0.2rem }
   h1 { width: 100%; font-size: 1.6rem; line-height: 2.6rem }
   .masthead button { padding-inline: 0.2rem }
   .purse div { flex-direction: column; align-items: end; gap: 0; line-height: 1.15 }

@@ -1,4 +1,3 @@
-.bench { justify-content: space-between }
 .bench > header { row-gap: 0.5rem; align-items: center; justify-content: space-between }
 .bench :global([role="tablist"]) { gap: 0.25rem; border: 0; box-shadow: none }
 
@@ -17,7 +16,7 @@
   background: var(--paper);
 }
 
-.sources { display: grid; grid-template-columns: repeat(auto-fit, minmax(min(21rem, 100%), 1fr)); gap: 0.7rem; padding: 0 }
+.sources { display: grid; grid-template-columns: repeat(auto-fit, minmax(min(20rem, 100%), 1fr)); gap: 0.7rem; padding: 0 }
 
 .source { display: flex; flex-direction: column; gap: 0.5rem; padding: 0.6rem; border-radius: var(--radius) }
 .watched { --source: var(--watched); background: var(--watched-wash) }
@@ -26,7 +25,7 @@
 h3 { margin: 0; display: flex; flex-wrap: wrap; align-items: center; gap: 0 0.4rem; color: var(--source); font: 700 0.9rem var(--font-sans) }
 h3 small { margin-inline-start: auto; color: inherit; font-size: 0.8rem; font-weight: 400 }
 
-footer { display: flex; flex-wrap: wrap; align-items: center; gap: 0.4rem 1rem; font-size: 0.85rem }
+footer { margin-top: auto; display: flex; flex-wrap: wrap; align-items: center; gap: 0.4rem 1rem; font-size: 0.85rem }
 footer label { display: flex; align-items: center; gap: 0.5rem }
 footer select { width: auto }
 footer p { flex: 1 1 18rem; color: var(--muted-foreground); font-size: 0.78rem; line-height: 1.3 }

@@ -76,7 +76,7 @@ pub view Sketch(children: view()) {
           <DrawnArrow arrow={arrow} on.rub_out={rub_out(arrow)}/>
         }
         if @press is some(held) and held.dragged_to is some(point) {
-          <g class="dragged"><Shaft tail={rim(held.from, point)} head={point}/></g>
+          <DraggedArrow from={held.from} point={point}/>
         }
       }
       view node(factor) {
@@ -101,6 +101,17 @@ pub view Sketch(children: view()) {
     </p>
     children()
   </section>
+}
+
+// Over another factor, the arrow snaps to where it would be drawn.
+view DraggedArrow(from: Factor, point: Point) {
+  <g class="dragged">
+    if factor_at(point) is some(to) and to != from {
+      <ArrowBetween arrow={Arrow { from, to }}/>
+    } else {
+      <Shaft tail={rim(from, point)} head={point}/>
+    }
+  </g>
 }
 
 view DrawnArrow(arrow: Arrow, on.rub_out) {

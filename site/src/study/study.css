@@ -1,6 +1,10 @@
 .study { display: grid; grid-template-columns: minmax(0, 1fr) 25rem; gap: 0.8rem }
 .study > :global(.log) { grid-column: 1 / -1 }
 
+@media (width < 77rem) {
+  .study { grid-template-columns: minmax(0, 1fr) 21rem }
+}
+
 @media (width < 68rem) {
   .study { grid-template-columns: minmax(0, 1fr) }
 }
