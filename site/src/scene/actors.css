@@ -7,7 +7,8 @@
   .soaring { animation: soar 2.6s ease-in-out infinite alternate }
 }
 
-@keyframes fall { to { stroke-dashoffset: -60 } }
+/* The rain moves along its slant by one dash and one gap, so the loop has no seam. */
+@keyframes fall { to { translate: -12.8px 58.6px } }
 @keyframes bob { from { rotate: -3deg } to { rotate: 3deg } }
 @keyframes rumble { to { translate: 0 -1px } }
 @keyframes wriggle { from { rotate: -16deg } to { rotate: 12deg } }

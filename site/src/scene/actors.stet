@@ -4,6 +4,11 @@ import ./scenery { Cloud }
 pub view Rain() {
   <g>
     <path fill="#27384d" opacity="0.26" d="M0 0h960v360H0z"/>
+    <g class="downpour" stroke="#e3f1fa" stroke-width="1.5" stroke-linecap="round" opacity="0.6">
+      for streak in 0..48 {
+        <path d="M{streak * 23} {streak * 37 % 50 - 110}l-105 480" stroke-dasharray="14 46"/>
+      }
+    </g>
     <g fill="#74869a">
       for cloud in 0..7 {
         <Cloud x={cloud * 160} y={22 + cloud % 2 * 12} scale={1.7}/>
@@ -12,11 +17,6 @@ pub view Rain() {
     <g fill="#5b6c81">
       for cloud in 0..6 {
         <Cloud x={80 + cloud * 170} y={52 - cloud % 3 * 10} scale={1.2}/>
-      }
-    </g>
-    <g class="downpour" stroke="#e3f1fa" stroke-width="1.5" stroke-linecap="round" opacity="0.6">
-      for streak in 0..46 {
-        <path d="M{streak * 23} {60 + streak * 37 % 50}l-70 320" stroke-dasharray="14 46"/>
       }
     </g>
   </g>
