@@ -1,5 +1,8 @@
 import test_tabs { css, open_tab, wait }
 import ./helpers { choose_remedy, draw_arrow, has_arrow, marked_days, purse, run_trial, watch_week }
+import ./rules/airfield { airfield_numbered }
+import ./rules/factor { Factor, Setting }
+import ./rules/season { Week }
 
 with test_tabs
 
@@ -68,6 +71,22 @@ test "a saved game that breaks the rules isn't loaded" {
     expect purse(tab) == ["£2,400", "18"]
     expect tab.is_visible("Your saved game couldn't be read, so this is a fresh one.")
   }
+}
+
+// The fingerprints in rules/airfield.tests are of native code, and the page runs as JavaScript.
+test "a saved game at a made-up airfield opens on the same days as ever" {
+  number = each(4, 250, 999)
+  bought = `"bought":[{"trial":{"factor":"boats","is_on":false}},"watched"]`
+  sketch = `"sketch":[{"from":"rain","to":"gulls"}]`
+  save = `{"current":N,"inquiries":[[N,{` + "{bought},{sketch}" + `}]]}`
+  tab = open_tab("/")
+  tab.store(:local, "gulls", save.replace("N", "{number}"))
+  tab.reload()
+
+  trial = Week.trial(Setting { factor: :boats, is_on: false })
+  log = airfield_numbered(number).season.log(List.filled(8, Week.watched) + [trial, Week.watched])
+  expect marked_days(tab)[..70] == log.map(entry => Factor.all.filter(it => entry.day.has(it)))
+  expect purse(tab) == ["£2,080", "16"] and has_arrow(tab, :rain, :gulls)
 }
 
 test "every screen fits a small phone" {

@@ -1,6 +1,7 @@
-import ./factor { Factor }
+import crc
+import ./factor { Factor, settings }
 import ./outcome { gull_days, rank_remedies, remedies }
-import ./season { Week, opening_weeks }
+import ./season { Week, opening_weeks, season_weeks }
 import ./tally { compare }
 
 test "the opening log seems to blame the van, and banning it doesn't help" {
@@ -38,3 +39,42 @@ test "the first two trials of the van don't accuse it of anything that it hasn't
 }
 
 expect remedies.size == 8
+
+// Writes out all that a saved game can show of an airfield: its name, its links, and every day of
+// its season, both watched and under each trial. The stories and memos are free to be reworded.
+fn record_of(number: AirfieldNumber) -> List<u8> {
+  airfield = airfield_numbered(number)
+  links = airfield.links.map(link => "{link.from.name} {link.to.name} {link.points}")
+  var record = concat(["{number} {airfield.name}: {links.join(", ")}\n"])
+  for week in [Week.watched] + settings.map(setting => Week.trial(setting)) {
+    for entry in airfield.season.log(List.filled(season_weeks, week)) {
+      for is_on in entry.day.factors {
+        record.push(if is_on { '1' } else { '0' })
+      }
+    }
+  }
+
+  record
+}
+
+fn fingerprint(first: AirfieldNumber, last: AirfieldNumber) -> Text {
+  var records = List<u8>()
+  for number in first..=last { records.append(record_of(number)) }
+  crc.crc32(0, records).hex(8)
+}
+
+// A save holds only a number and the choices. If one of these changes, so do games that are under
+// way, so don't just paste in the new value.
+test fingerprint {
+  1, 3     => "e67149d9"
+  4, 99    => "cb4d9f59"
+  100, 199 => "1dd269fb"
+  200, 299 => "539d8b53"
+  300, 399 => "a6cb5184"
+  400, 499 => "9e84b5a2"
+  500, 599 => "eedfbc70"
+  600, 699 => "34d9c474"
+  700, 799 => "80d488a3"
+  800, 899 => "ddd642c3"
+  900, 999 => "a04d49fe"
+}
