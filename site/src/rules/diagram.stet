@@ -28,6 +28,26 @@ pub type Diagram {
   claim every from: Factor, to: Factor {
     if @first_step(from, to) is some(next) { @has(from, next) and @touches(next, to) }
   }
+  claim has_no_repeats(@arrows)
+
+spec fn has_no_repeats(arrows: [Arrow]) -> Bool {
+  every later in 0..arrows.size {
+    every earlier in 0..later { arrows[earlier] != arrows[later] }
+  }
+}
+
+// Whether each step of the walk goes along one of the arrows.
+pub spec fn follows(arrows: [Arrow], walk: [Factor]) -> Bool {
+  every step in 1..walk.size { arrows.has(Arrow { from: walk[step - 1], to: walk[step] }) }
+}
+
+pub spec fn is_loop(arrows: [Arrow], walk: [Factor]) -> Bool {
+  walk.size >= 2 and walk[0] == walk[walk.size - 1] and follows(arrows, walk)
+}
+
+pub spec fn has_loop(arrows: [Arrow]) -> Bool {
+  any walk: List<Factor> { is_loop(arrows, walk) }
+}
 
 pub fn Diagram.new() -> Diagram {
   claim result.arrows.is_empty()
@@ -39,12 +59,14 @@ pub fn Diagram.new() -> Diagram {
 // Returns none if the arrows form a loop, or if one is repeated.
 pub fn Diagram.of(arrows: [Arrow]) -> Diagram? {
   claim if result is some(diagram) { diagram.arrows == arrows }
+  claim (result is none) == (has_loop(arrows) or not has_no_repeats(arrows))
 
   var diagram = Diagram()
   for arrow in arrows {
     diagram.add(arrow) catch _ { return none }
   }
 
+  proof has_no_loop_among(diagram, arrows)
   diagram
 }
 
@@ -65,14 +87,35 @@ pub fn Diagram.touches(self, from: Factor, to: Factor) -> Bool { from == to or @
 // Returns the factors along a chain of arrows, with both of its ends.
 pub fn Diagram.chain(self, from: Factor, to: Factor) -> List<Factor> {
   require @touches(from, to)
+  claim result.first() == from and result.last() == to
+  claim follows(@arrows, result)
+  claim terminates
+  decreases reach(self, from)
 
   next = @first_step(from, to) else return [from]
+  proof arrows_narrow_the_reach(self, from, next)
   [from] + @chain(next, to)
+}
+
+// How many factors lie downstream of this one.
+spec fn reach(diagram: Diagram, factor: Factor) -> Int {
+  Factor.all.count(other => diagram.leads_to(factor, other))
+}
+
+proof fn arrows_narrow_the_reach(diagram: Diagram, cause: Factor, effect: Factor) {
+  require diagram.has(cause, effect)
+  claim reach(diagram, effect) < reach(diagram, cause)
 }
 
 pub fn Diagram.add(edit self, arrow: Arrow) {
   claim fails == ((old self).has(arrow.from, arrow.to) or (old self).touches(arrow.to, arrow.from))
   claim if fails { identical(self, old self) } else { @arrows == old @arrows + [arrow] }
+
+  // The reason that the player reads is true.
+  claim if fails :already_drawn { @arrows.has(arrow) }
+  claim if fails :makes_loop(around) {
+    is_loop(@arrows + [arrow], around) and around[0] == arrow.from and around[1] == arrow.to
+  }
 
   if @has(arrow.from, arrow.to) { fail Refusal.already_drawn }
   if @touches(arrow.to, arrow.from) {
@@ -91,10 +134,31 @@ pub fn Diagram.add(edit self, arrow: Arrow) {
   }
 
   prove every from: Factor, to: Factor {
-    @leads_to(from, to)
-      == (before.leads_to(from, to)
-        or (before.touches(from, arrow.from) and before.touches(arrow.to, to)))
+    @leads_to(from, to) == leads_to_with(before, arrow, from, to)
   }
+
+  prove every first: Factor, second: Factor, third: Factor {
+    if @leads_to(first, second) and @leads_to(second, third) { @leads_to(first, third) }
+  } by {
+    chains_still_join(before, arrow, first, second, third)
+  }
+}
+
+spec fn leads_to_with(diagram: Diagram, arrow: Arrow, from: Factor, to: Factor) -> Bool {
+  diagram.leads_to(from, to)
+    or (diagram.touches(from, arrow.from) and diagram.touches(arrow.to, to))
+}
+
+proof fn chains_still_join(
+  diagram: Diagram,
+  arrow: Arrow,
+  first: Factor,
+  second: Factor,
+  third: Factor,
+) {
+  require leads_to_with(diagram, arrow, first, second)
+    and leads_to_with(diagram, arrow, second, third)
+  claim leads_to_with(diagram, arrow, first, third)
 }
 
 // With a new arrow, whatever led to its tail also leads to whatever follows its head.
@@ -105,8 +169,10 @@ fn Diagram.first_step_with(self, arrow: Arrow, from: Factor, to: Factor) -> Fact
 
 pub fn Diagram.remove(edit self, arrow: Arrow) {
   claim @arrows == (old @arrows).filter(other => other != arrow)
+  claim never panics except ["deep recursion"]
 
   rest = @arrows.filter(other => other != arrow)
+  proof has_no_loop_among(self, rest)
   self = Diagram.of(rest) else panic("part of a diagram can't have a loop")
 }
 
@@ -125,4 +191,20 @@ pub proof fn has_no_loop(diagram: Diagram, walk: [Factor]) {
   claim walk[0] != walk[walk.size - 1]
 
   if walk.size > 2 { has_no_loop(diagram, walk[1..]) }
+}
+
+proof fn has_no_loop_among(diagram: Diagram, arrows: [Arrow]) {
+  require every arrow in arrows { diagram.arrows.has(arrow) }
+  claim not has_loop(arrows)
+
+  prove every walk: List<Factor> {
+    if is_loop(arrows, walk) { false }
+  } by {
+    has_no_loop(diagram, walk)
+  }
+}
+
+// Whatever has been drawn can be loaded again.
+pub proof fn saved_diagram_loads(diagram: Diagram) {
+  claim Diagram.of(diagram.arrows) is some(loaded) and loaded.arrows == diagram.arrows
 }
