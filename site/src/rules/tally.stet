@@ -26,13 +26,17 @@ fn Group.includes(self, entry: Entry) -> Bool {
 }
 
 pub fn Group.count(self, log: [Entry], effect: Factor) -> Count {
-  claim result.days == log.count(entry => belongs(entry, self))
-  claim result.hits == log.count(entry => belongs(entry, self) and entry.day.has(effect))
+  claim is_exact(result, log, self, effect)
 
   Count {
     hits: log.count(entry => @includes(entry) and entry.day.has(effect)),
     days: log.count(entry => @includes(entry)),
   }
+}
+
+spec fn is_exact(count: Count, log: [Entry], group: Group, effect: Factor) -> Bool {
+  count.days == log.count(entry => belongs(entry, group))
+    and count.hits == log.count(entry => belongs(entry, group) and entry.day.has(effect))
 }
 
 // This says which days a table's heading promises, apart from the code that finds them.
@@ -57,21 +61,39 @@ pub fn compare(
   effect: Factor,
   only: Setting? = none,
 ) -> Comparison {
+  spec on = Setting { factor: cause, is_on: true }
+  spec off = Setting { factor: cause, is_on: false }
+  claim is_exact(result.when_on, log, Group { source, cause: on, only }, effect)
+  claim is_exact(result.when_off, log, Group { source, cause: off, only }, effect)
+
   with_cause = Group { source, cause: Setting { factor: cause, is_on: true }, only }
   without_cause = Group { source, cause: Setting { factor: cause, is_on: false }, only }
   Comparison { when_on: with_cause.count(log, effect), when_off: without_cause.count(log, effect) }
 }
 
 // No forced day moves a figure for watched days, and no watched day moves one for forced days.
-pub proof fn sources_are_kept_apart(log: [Entry], group: Group, effect: Factor) {
-  spec own_days = log.filter(entry => (entry.forced is none) == (group.source == :watched))
-  claim group.count(log, effect) == group.count(own_days, effect)
+pub proof fn sources_are_kept_apart(
+  log: [Entry],
+  source: Source,
+  cause: Factor,
+  effect: Factor,
+  only: Setting?,
+) {
+  spec own_days = log.filter(entry => (entry.forced is none) == (source == :watched))
+  claim compare(log, source, cause, effect, only: only)
+    == compare(own_days, source, cause, effect, only: only)
 }
 
 // Every watched day is in just one of a watched table's two columns.
 pub proof fn no_watched_day_is_lost(log: [Entry], cause: Factor, effect: Factor) {
   spec row = compare(log, :watched, cause, effect)
   claim row.when_on.days + row.when_off.days == log.count(entry => entry.forced is none)
+}
+
+// A forced table has every day of its own factor's trials, and no day of another's.
+pub proof fn no_forced_day_is_lost(log: [Entry], cause: Factor, effect: Factor) {
+  spec row = compare(log, :forced, cause, effect)
+  claim row.when_on.days + row.when_off.days == log.count(entry => entry.forced?.factor == cause)
 }
 
 // These are chi-squared scores, in hundredths. Luck alone reaches the first about one time in 20,
@@ -81,6 +103,12 @@ const convincing_score = 663
 
 // Weighs a gap by the "N - 1" chi-squared test, which suits small counts.
 pub fn Comparison.verdict(self) -> Verdict {
+  claim (result == :nothing_to_compare) == (@when_on.days == 0 or @when_off.days == 0)
+
+  // The word never points the other way from the figures beside it.
+  claim if result is :more | :perhaps_more { is_larger_share(@when_on, @when_off) }
+  claim if result is :less | :perhaps_less { is_larger_share(@when_off, @when_on) }
+
   (on, off) = (@when_on, @when_off)
   if on.days == 0 or off.days == 0 { return :nothing_to_compare }
 
@@ -95,4 +123,8 @@ pub fn Comparison.verdict(self) -> Verdict {
   }
 
   if gap > 0 { :more } else { :less }
+}
+
+spec fn is_larger_share(one: Count, other: Count) -> Bool {
+  one.hits * other.days > other.hits * one.days
 }

@@ -62,3 +62,34 @@ test "more days let a smaller gap stand out" {
   expect verdict_of((60, 100), (40, 100)) == :more
   expect verdict_of((7, 7), (0, 0)) == :nothing_to_compare
 }
+
+// How many standard errors apart the two shares are. This is the "N - 1" test as a z-test.
+fn standard_errors(on: (Size, Size), off: (Size, Size)) -> F64 {
+  days = F64(on.1 + off.1)
+  pooled = F64(on.0 + off.0) / days
+  variance = pooled * (1.0 - pooled) * (1.0 / F64(on.1) + 1.0 / F64(off.1)) * days / (days - 1.0)
+  if variance == 0.0 { return 0.0 }
+  (F64(on.0) / F64(on.1) - F64(off.0) / F64(off.1)) / variance.sqrt()
+}
+
+test "columns of any length get their word at one chance in 20, and one in 100" {
+  (on_days, off_days) = (each(1, 7, 20, 91), each(1, 14, 36, 91))
+  for on_hits in 0..=on_days {
+    for off_hits in 0..=off_days {
+      on = (on_hits, on_days)
+      off = (off_hits, off_days)
+      z = standard_errors(on, off)
+
+      // The code rounds the thresholds, so a gap that's right on one may go either way.
+      if [1.960, 2.576].any(threshold => (z.abs() - threshold).abs() < 0.002) { continue }
+      expect verdict_of(on, off) == word_at(z)
+    }
+  }
+}
+
+fn word_at(z: F64) -> Verdict {
+  if z.abs() < 1.960 { return :could_be_luck }
+  if z > 2.576 { return :more }
+  if z < -2.576 { return :less }
+  if z > 0.0 { :perhaps_more } else { :perhaps_less }
+}
