@@ -18,7 +18,7 @@ pub live airfield = airfield_numbered(@number)
 pub live inquiries = @career.value.inquiries
 pub live has_begun = @inquiries.has(@number)
 pub live inquiry = @inquiries.get(@number) else Inquiry()
-pub live log = @airfield.season.log(@inquiry.weeks())
+pub live log = @inquiry.log(@airfield.season)
 
 var restarts = 0
 

@@ -1,3 +1,4 @@
+import ./airfield { Charted }
 import ./factor { Setting }
 
 fn trial_of(factor: Factor) -> Week { :trial(Setting { factor, is_on: true }) }
@@ -20,6 +21,15 @@ test "nothing can be bought once a remedy is chosen" {
   var inquiry = Inquiry()
   inquiry.decide(Setting { factor: :worms, is_on: false })
   expect inquiry.buy(:watched) fails :already_decided
+}
+
+test "the log has 56 watched days, and then each week in the order that it was bought" {
+  var inquiry = Inquiry()
+  for week in [trial_of(:van), Week.watched, trial_of(:rain)] { inquiry.buy(week) }
+  forced =
+    inquiry.log(Charted.saltings.airfield().season).map(entry => entry.forced?.factor.name else "")
+  expect forced.join("") == "van".repeat(7) + "rain".repeat(7)
+  expect (forced.find("van"), forced.find("rain"), forced.size) == (some(56), some(70), 77)
 }
 
 expect Factor.all.sum(factor => 2 * trial_price(factor)) > budget

@@ -42,21 +42,23 @@ pub fn Week.forced(self) -> Setting? {
 pub fn Season.log(self, weeks: [Week]) -> List<Entry> {
   require weeks.size <= season_weeks
   claim result.size == weeks.size * days_per_week
-
-  // A day is marked as forced just when its week was a trial, and then the factor really was held.
-  claim every date, entry in result {
-    match weeks[date / days_per_week] {
-      :watched => entry.forced is none
-      :trial(setting) => entry.forced == setting and entry.day.has(setting.factor) == setting.is_on
-    }
-  }
-
-  claim every date, entry in result { entry.day == @world.play(@luck[date], entry.forced) }
+  claim every date, entry in result { is_day_of(entry, weeks[date / days_per_week], self, date) }
 
   List.filled_by(weeks.size * days_per_week, date => {
     forced = weeks[date / days_per_week].forced()
     Entry { day: @world.play(@luck[date], forced), forced }
   })
+}
+
+// A day is marked as forced just when its week was a trial, and then the factor really was held.
+// Either way, it has the luck of its own date.
+pub spec fn is_day_of(entry: Entry, week: Week, season: Season, date: Int) -> Bool {
+  is_marked_truly = match week {
+    :watched => entry.forced is none
+    :trial(setting) => entry.forced == setting and entry.day.has(setting.factor) == setting.is_on
+  }
+
+  is_marked_truly and entry.day == season.world.play(season.luck[date], entry.forced)
 }
 
 // Returns the whole season with a remedy in force on every day, or with nothing done at all.
@@ -94,4 +96,20 @@ pub proof fn replay_matches_the_log(season: Season, weeks: [Week], date: Int) {
   require weeks.size <= season_weeks and 0 <= date < weeks.size * days_per_week
   require weeks[date / days_per_week] == :watched
   claim season.log(weeks)[date].day == season.replay(none)[date]
+}
+
+// On a trial's days, whatever isn't downstream of the forced factor is as it would have been.
+pub proof fn trials_only_reach_downstream(
+  season: Season,
+  weeks: [Week],
+  date: Int,
+  trial: Setting,
+  factor: Factor,
+) {
+  require weeks.size <= season_weeks and 0 <= date < weeks.size * days_per_week
+  require weeks[date / days_per_week] == :trial(trial)
+  require not season.world.causes.touches(trial.factor, factor)
+  claim season.log(weeks)[date].day.has(factor) == season.replay(none)[date].has(factor)
+
+  forcing_only_reaches_downstream(season.world, season.luck[date], trial, factor)
 }
