@@ -1,8 +1,8 @@
 // Marks the player's diagram and remedy against the truth.
 import ./airfield { managers_remedy }
 import ./diagram { Arrow, Diagram }
-import ./factor { Factor }
-import ./outcome { gull_days, remedies }
+import ./factor { Factor, Setting }
+import ./outcome { gull_days, idle_remedy_changes_nothing, rank_remedies, remedies }
 import ./season { Remedy, Season }
 
 // An `indirect` arrow skips over something that lies between its ends.
@@ -13,6 +13,7 @@ pub fn mark(arrow: Arrow, truth: Diagram) -> Mark {
 
   // The player is never told that an arrow is backwards or unfounded if its effect is real.
   claim (result is :right | :indirect) == truth.leads_to(arrow.from, arrow.to)
+  claim (result == :backwards) == truth.leads_to(arrow.to, arrow.from)
 
   if truth.has(arrow.from, arrow.to) { return :right }
   if truth.leads_to(arrow.from, arrow.to) { return :indirect }
@@ -26,6 +27,15 @@ pub table Medal    | title: Str {
 }
 
 pub fn Medal.is_won(self, season: Season, sketch: Diagram, remedy: Remedy) -> Bool {
+  spec score = gull_days(season, remedy)
+  spec ban = Setting { factor: :van, is_on: false }
+  spec truth = season.world.causes
+  claim result == match self {
+    :beat_the_manager => score < gull_days(season, ban) and score < gull_days(season, none)
+    :best_remedy => every other: Remedy { score <= gull_days(season, other) }
+    :true_diagram => every from: Factor, to: Factor { sketch.has(from, to) == truth.has(from, to) }
+  }
+
   days = gull_days(season, remedy)
   match self {
     // The manager's plan may be worse than doing nothing, and then doing nothing is the one to
@@ -41,4 +51,18 @@ fn have_same_arrows(one: Diagram, other: Diagram) -> Bool {
 
   one.arrows.all(arrow => other.arrows.has(arrow))
     and other.arrows.all(arrow => one.arrows.has(arrow))
+}
+
+// Nobody beats the manager by a remedy that has nothing to do with the gulls.
+pub proof fn luck_never_beats_the_manager(season: Season, sketch: Diagram, remedy: Remedy) {
+  require not season.world.causes.leads_to(remedy.factor, :gulls)
+  claim not Medal.beat_the_manager.is_won(season, sketch, remedy)
+
+  idle_remedy_changes_nothing(season, remedy)
+}
+
+// The star and the ranking, which are shown together, never disagree.
+pub proof fn best_remedy_tops_the_ranking(season: Season, sketch: Diagram, remedy: Remedy) {
+  claim Medal.best_remedy.is_won(season, sketch, remedy)
+    == (gull_days(season, remedy) == rank_remedies(season)[0].gull_days)
 }

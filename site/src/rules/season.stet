@@ -73,6 +73,8 @@ pub fn count_days(days: [Day], factor: Factor) -> Size { days.count(day => day.h
 
 pub fn count_changed_days(before: [Day], after: [Day], factor: Factor) -> Size {
   require before.size == after.size
+  claim result
+    == range_list(0, before.size).count(date => before[date].has(factor) != after[date].has(factor))
 
   var changed: Size = 0
   for date, day in before {
