@@ -5,7 +5,21 @@ import ./season { Remedy, Season }
 import ./uncharted { make_up_airfield }
 import ./world { World }
 
-pub data Airfield { name: Text, memo: Text, links: List<Link>, season: Season }
+pub type Airfield {
+  pub readonly name: Text,
+  pub readonly memo: Text,
+  pub readonly links: List<Link>,
+  pub readonly season: Season,
+}
+  // The links that the ending reveals are the very ones that made the season's days.
+  claim @season.world.causes.arrows == @links.map(link => link.arrow())
+  claim every link in @links { @season.world.influence(link.from, link.to) == link.points }
+
+// Returns none if the links don't make a world.
+pub fn Airfield.of(name: Str, memo: Str, take links: List<Link>, seed: Int) -> Airfield? {
+  world = try World.of(links.map(link => link.influence()))
+  Airfield { name, memo, links, season: Season(world, seed) }
+}
 
 // The first few numbers are the charted airfields, and the rest are made up.
 pub type AirfieldNumber = Int where 1 <= it <= last_number
@@ -44,9 +58,7 @@ fn links_at(place: Charted) -> List<Link> {
 }
 
 pub fn Charted.airfield(self) -> Airfield {
-  links = links_at(self)
-  world = World.of(links.map(link => link.influence())) else panic("a charted airfield has no loop")
-  Airfield { name: @title, memo: @memo, links, season: Season(world, @seed) }
+  Airfield.of(@title, @memo, links_at(self), @seed) else panic("a charted airfield has no loop")
 }
 
 pub fn Charted.number(self) -> AirfieldNumber { Int(self) + 1 }

@@ -8,7 +8,6 @@ import ./link { Link }
 import ./outcome { gull_days, rank_remedies }
 import ./season { Season, Week, opening_weeks, season_weeks }
 import ./tally { compare }
-import ./world { World }
 
 const most_causes = 2
 const fewest_gull_days = 50
@@ -27,15 +26,13 @@ const memos = [
 ]
 
 pub fn make_up_airfield(number: Size) -> Airfield {
+  name = "{first_names[number % first_names.size]} {last_names[number % last_names.size]}"
+  memo = memos[number % memos.size]
   var dice = random.new(number)
   loop {
     links = pick_links(edit dice)
-    world = World.of(links.map(link => link.influence())) else continue
-    season = Season(world, dice.below(1_000_000_000))
-    if is_fair(season, links) {
-      name = "{first_names[number % first_names.size]} {last_names[number % last_names.size]}"
-      return Airfield { name, memo: memos[number % memos.size], links, season }
-    }
+    airfield = Airfield.of(name, memo, links, dice.below(1_000_000_000)) else continue
+    if is_fair(airfield.season, airfield.links) { return airfield }
   }
 }
 

@@ -32,6 +32,11 @@ pub type World {
 // Returns none if the influences repeat an arrow, form a loop or change the weather.
 pub fn World.of(influences: [Influence]) -> World? {
   claim if result is some(world) { world.causes.arrows == influences.map(given => given.arrow) }
+  claim if result is some(world) {
+    every given in influences {
+      world.influence(given.arrow.from, given.arrow.to) == given.points
+    }
+  }
 
   causes = try Diagram.of(influences.map(influence => influence.arrow))
   if Factor.all.any(from => causes.leads_to(from, :rain)) { return none }
