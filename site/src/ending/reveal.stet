@@ -14,7 +14,7 @@ pub view Reveal(remedy: Remedy, on.travel) {
 
   <div id="reveal" class="reveal">
     <section class="verdict" aria-label="The verdict">
-      <p>{explain_van(@season.world.causes)}</p>
+      <p>{explain_van(@season)}</p>
       <ul class="medals">
         for medal in Medal.all {
           is_won = medal.is_won(@season, @sketch, remedy)

@@ -76,3 +76,17 @@ test "agreeing with the manager wins nothing, and the league shows what would ha
     "+{scattered - 108}",
   ]
 }
+
+test "a made-up airfield's moral and links are its own, and not the player's" {
+  tab = open_tab("/")
+  tab.store(:local, "gulls", `{"current":544}`)
+  tab.reload()
+  draw_arrow(tab, :gulls, :van)
+  finish(tab, "Keep the boats in port")
+  expect tab.texts(css(".verdict > p")) == [
+    "The van has no effect on the gulls. They turn up together because both depend on the boats.",
+  ]
+  expect tab.texts(css(".truth li b"))
+    == ["Rain → Mowing", "Mowing → Van", "Boats → Van", "Boats → Gulls", "Gulls → Mowing"]
+  expect tab.texts(css(".marked li")) == ["Gulls → Van Real, but not direct: Gulls → Mowing → Van."]
+}

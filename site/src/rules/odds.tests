@@ -1,7 +1,7 @@
 // A plain model of an airfield's odds. It works from the links alone, and shares no code with
 // World.
 import ./airfield { AirfieldNumber, airfield_numbered }
-import ./factor { Day, Factor, Setting, settings }
+import ./factor { Day, Factor, Setting, per_factor, settings }
 import ./link { Link }
 import ./world { Luck }
 
@@ -14,6 +14,30 @@ fn chance(links: [Link], forced: [Setting], factor: Factor, day: Day) -> Int {
   causes = links.filter(link => link.to == factor)
   base = if causes.is_empty() { 45 } else if causes.all(link => link.points < 0) { 86 } else { 7 }
   (base + causes.filter(link => day.has(link.from)).sum(link => link.points)).clamp(0, 100)
+}
+
+// The exact probability that all of `factors` are on, added up over the 64 possible days.
+pub fn probability(links: [Link], forced: [Setting], factors: [Factor]) -> F64 {
+  var total = 0.0
+  for bits in 0..64 {
+    day = Day { factors: per_factor(factor => (bits >> Int(factor)) & 1 == 1) }
+    if not factors.all(factor => day.has(factor)) { continue }
+    var share = 1.0
+    for factor in Factor.all {
+      percent = chance(links, forced, factor, day)
+      share *= F64(if day.has(factor) { percent } else { 100 - percent }) / 100.0
+    }
+
+    total += share
+  }
+
+  total
+}
+
+// How much likelier `effect` is with `cause` held on than with it held off.
+pub fn lift(links: [Link], cause: Factor, effect: Factor) -> F64 {
+  probability(links, [Setting { factor: cause, is_on: true }], [effect])
+    - probability(links, [Setting { factor: cause, is_on: false }], [effect])
 }
 
 test "a day follows the revealed links and its luck" (

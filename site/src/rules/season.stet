@@ -69,6 +69,22 @@ pub fn Season.replay(self, remedy: Remedy?) -> List<Day> {
   @luck.map(luck => @world.play(luck, remedy))
 }
 
+// How many more of the season's days have `effect` when `cause` is held on than when it's held off.
+pub fn Season.sway(self, cause: Factor, effect: Factor) -> Int {
+  spec on = Setting { factor: cause, is_on: true }
+  spec off = Setting { factor: cause, is_on: false }
+  claim result
+    == @luck.count(luck => @world.play(luck, on).has(effect))
+      - @luck.count(luck => @world.play(luck, off).has(effect))
+
+  @days_with(effect, Setting { factor: cause, is_on: true })
+    - @days_with(effect, Setting { factor: cause, is_on: false })
+}
+
+fn Season.days_with(self, factor: Factor, forced: Setting) -> Int {
+  @luck.count(luck => @world.play(luck, forced).has(factor))
+}
+
 pub fn count_days(days: [Day], factor: Factor) -> Size { days.count(day => day.has(factor)) }
 
 pub fn count_changed_days(before: [Day], after: [Day], factor: Factor) -> Size {
