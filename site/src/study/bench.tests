@@ -8,6 +8,10 @@ fn cells(tab: BrowserTab, source: Str, row: Int) -> List<Text> {
   tab.texts(css(".source.{source} tbody tr:nth-child({row}) td"))
 }
 
+fn column(tab: BrowserTab, source: Str, number: Int) -> List<Text> {
+  tab.texts(css(".source.{source} tbody td:nth-child({number})"))
+}
+
 test "the opening counts seem to blame the van, and there are no forced days yet" {
   tab = open_tab("/")
   expect tab.texts(css(".source.watched th")) == ["How often", "With van", "Without", "Gap"]
@@ -73,6 +77,33 @@ fn expect_counts(
     expect cells(tab, "forced", index + 1)[..3]
       == [effect.label, share(forced_on, effect), share(forced_off, effect)]
   }
+}
+
+test "every suspect's tables agree with the marks in the log, under every filter" {
+  set_time_limit(2m)
+  suspect = each(Factor.all)
+  tab = open_tab("/")
+  run_trial(tab, suspect, false)
+  run_trial(tab, suspect, true)
+  days = marked_days(tab)
+  effects = Factor.all.reversed().filter(factor => factor != suspect)
+  for third in effects {
+    for is_on in [true, false] {
+      tab.type("Count", "only days with {if is_on { "" } else { "no " }}{third.name}")
+      watched = days[..56].filter(day => day.has(third) == is_on)
+      seen = watched.filter(day => day.has(suspect))
+      unseen = watched.filter(day => not day.has(suspect))
+      forced_on = days[63..70].filter(day => day.has(third) == is_on)
+      forced_off = days[56..63].filter(day => day.has(third) == is_on)
+      expect column(tab, "watched", 2) == effects.map(effect => share(seen, effect))
+      expect column(tab, "watched", 3) == effects.map(effect => share(unseen, effect))
+      expect column(tab, "forced", 2) == effects.map(effect => share(forced_on, effect))
+      expect column(tab, "forced", 3) == effects.map(effect => share(forced_off, effect))
+    }
+  }
+
+  expect column(tab, "forced", 1) == effects.map(effect => "{effect.label}")
+  expect tab.texts(css(".source.forced th")) == ["How often", "Forced on", "Forced off", "Gap"]
 }
 
 test "a filter is dropped when the suspect changes" {
