@@ -24,6 +24,23 @@ test "a remedy has to be picked, and the player can back out" {
   expect tab.count(css("dialog")) == 0 and tab.count(css(".drawn")) == 2
 }
 
+test "the choice of a remedy says what each one forces, and gives away none of the truth" {
+  tab = open_tab("/")
+  tab.click("Choose a remedy…")
+  expect tab.texts(css(".remedies label > span:has(small)")) == [
+    "Mow every day Mowing on",
+    "Let the grass grow Mowing off",
+    "Scatter worms Worms on",
+    "Sweep up the worms Worms off",
+    "Charter the boats Boats on",
+    "Keep the boats in port Boats off",
+    "Book the van daily Van on",
+    "Ban the van Van off",
+  ]
+  tab.click(role(:radio, "Sweep up the worms"))
+  expect tab.is_visible("In your diagram, nothing leads from the worms to the gulls.")
+}
+
 test "the replay plays by itself, can be paused, and ends with the result" {
   tab = open_tab("/")
   choose_remedy(tab, "Ban the van")

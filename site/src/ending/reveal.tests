@@ -11,6 +11,13 @@ fn finish(tab: BrowserTab, measure: Str) {
   tab.click("Skip to the end")
 }
 
+fn open_airfield(number: Int) -> BrowserTab {
+  tab = open_tab("/")
+  tab.store(:local, "gulls", `{"current":` + "{number}" + "}")
+  tab.reload()
+  tab
+}
+
 fn gull_days_with(factor: Factor, is_on: Bool) -> Int {
   Charted.saltings.airfield().season.replay(Setting { factor, is_on }).count(day => day.has(:gulls))
 }
@@ -78,9 +85,7 @@ test "agreeing with the manager wins nothing, and the league shows what would ha
 }
 
 test "a made-up airfield's moral and links are its own, and not the player's" {
-  tab = open_tab("/")
-  tab.store(:local, "gulls", `{"current":544}`)
-  tab.reload()
+  tab = open_airfield(544)
   draw_arrow(tab, :gulls, :van)
   finish(tab, "Keep the boats in port")
   expect tab.texts(css(".verdict > p")) == [
@@ -89,4 +94,52 @@ test "a made-up airfield's moral and links are its own, and not the player's" {
   expect tab.texts(css(".truth li b"))
     == ["Rain → Mowing", "Mowing → Van", "Boats → Van", "Boats → Gulls", "Gulls → Mowing"]
   expect tab.texts(css(".marked li")) == ["Gulls → Van Real, but not direct: Gulls → Mowing → Van."]
+}
+
+// At Saltings a ban changes nothing, so there the manager's season could pass for the untouched
+// one.
+test "where a ban does harm, remedies are still measured against leaving things alone" {
+  tab = open_airfield(3)
+  finish(tab, "Book the van daily")
+  booked = Charted.kestrel_down.airfield().season
+    .replay(Setting { factor: :van, is_on: true })
+    .count(day => day.has(:gulls))
+  expect tab.is_visible("Gull days fell from 69 to {booked}")
+  expect tab.is_visible("Left alone, there were gulls on 69 of 182 days.")
+  expect tab.texts(css(".league tr:has(.yours) td"))
+    == ["Book the van daily Yours", "{booked}", "−{69 - booked}"]
+  expect tab.texts(css(".league tr:has(.badge:not(.yours)) td"))
+    == ["Ban the van Manager's", "100", "+31"]
+  expect tab.texts(css(".medals li"))
+    == ["Won: Beat the manager", "Not won: Found the best remedy", "Not won: Drew the true diagram"]
+}
+
+// Returns where each of a board's arrows has its head, and which way it points.
+fn placings(tab: BrowserTab, board: Str) -> List<Text?> {
+  List.filled_by(tab.count(css("{board} .shaft")), index => {
+    tab.attribute(css("{board} .board > svg > g:nth-of-type({index + 1}) .shaft"), "transform")
+  })
+}
+
+test "both of the ending's diagrams point their arrows as the player's sketch did" {
+  tab = open_airfield(3)
+  for link in Charted.kestrel_down.airfield().links { draw_arrow(tab, link.from, link.to) }
+  sketched = placings(tab, ".sketch")
+  expect Set.of(sketched).size == 6 and not sketched.has(none)
+
+  finish(tab, "Ban the van")
+  expect placings(tab, ".truth") == sketched and placings(tab, ".marked") == sketched
+  expect tab.is_visible("You found 6 of the 6 true arrows.")
+
+  // Only Rain → Mowing and Van → Gulls make their effect less likely.
+  dashed = List.filled_by(6, index => tab.count(css(".truth g.lowers:nth-of-type({index + 1})")))
+  expect dashed == [1, 0, 0, 1, 0, 0]
+}
+
+test "a true arrow is missed even if the player drew a longer way round" {
+  tab = open_tab("/")
+  draw_arrow(tab, :rain, :mowing)
+  draw_arrow(tab, :mowing, :worms)
+  finish(tab, "Ban the van")
+  expect tab.texts(css(".truth li:not(:has(.badge)) b")) == ["Mowing → Worms"]
 }

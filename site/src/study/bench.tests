@@ -166,3 +166,22 @@ test "each size and direction of gap has its own word" {
   tab.click(role(:tab, "Worms"))
   expect cells(tab, "watched", 3) == ["Boats", "15 of 36", "16 of 20", "▼ Less"]
 }
+
+test "a bar and a gap's word go by the filtered days alone" {
+  tab = open_tab("/")
+  tab.type("Count", "only days with no gulls")
+  expect cells(tab, "watched", 1) == ["Gulls", "0 of 2", "0 of 19", "Unclear"]
+  tab.type("Count", "only days with gulls")
+  expect cells(tab, "watched", 1) == ["Gulls", "34 of 34", "1 of 1", "Unclear"]
+  bar = css(".watched tbody tr:nth-child(1) td:nth-child(3) .bar")
+  expect tab.attribute(bar, "style") == "width: 100%;"
+}
+
+test "the trials that can't be remedies say what they do" {
+  tab = open_tab("/")
+  tab.click(role(:tab, "Rain"))
+  expect tab.texts(css(".forced .offer b")) == ["Force on · £400", "Force off · £400"]
+  expect tab.texts(css(".forced .offer small")) == ["Seed the clouds", "Chase the clouds away"]
+  tab.click(role(:tab, "Gulls"))
+  expect tab.texts(css(".forced .offer small")) == ["Put out chips", "Net the runway"]
+}

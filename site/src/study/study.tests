@@ -28,6 +28,23 @@ test "picking a day in the log shows it in the picture" {
   }
 }
 
+test "the log tags each trial, and the picture says whether its own day was forced" {
+  tab = open_tab("/")
+  run_trial(tab, :boats, false)
+  run_trial(tab, :worms, true)
+  expect tab.texts(css(".tag:has(.tint-boats)")) == ["off"]
+  expect tab.texts(css(".tag:has(.tint-worms)")) == ["on"]
+  for (date, caption) in [
+    (55, "Week 8, Sunday · watched"),
+    (56, "Week 9, Monday · boats forced off"),
+    (62, "Week 9, Sunday · boats forced off"),
+    (63, "Week 10, Monday · worms forced on"),
+  ] {
+    tab.type("Day to show", "{date}")
+    expect tab.texts(css("figcaption")) == [caption]
+  }
+}
+
 test "pressing on the log picks the day that's under the pointer" {
   tab = open_tab("/")
   lane = css(".lanes[data-factor=worms]")
