@@ -56,8 +56,6 @@ fn reaches_both(diagram: Diagram, factor: Factor) -> Bool {
 // upstream is only worth naming if it still reaches both when those already named are held still.
 fn worth_naming(truth: Diagram, shared: [Factor]) -> List<Factor> {
   var rest = copy truth, named = List<Factor>()
-  hold_still(edit rest, :van)
-  hold_still(edit rest, :gulls)
   for factor in shared.sorted_by(cause => shared.count(other => truth.leads_to(cause, other))) {
     if not reaches_both(rest, factor) { continue }
     named.push(factor)
