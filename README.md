@@ -20,14 +20,18 @@ It's written in Stet, whose pages are experimental. It has only been tried in Ch
 
 | Rule | What's proved | What's only tested |
 |-|-|-|
-| Causes never form a loop | No chain of arrows comes back to its start, in the true diagram or in yours. An arrow is refused just when it's already there or would close a loop. | The gestures, and the words that spell out a refused loop |
-| Forcing a factor changes only that factor and what lies downstream | In any world and with any luck, a forced factor has the value that was forced, and whatever isn't downstream of it is as it would have been. A trial forces just the days of its own week. | That a cause moves its effect by as much as it should |
-| Tables show exact day counts, and keep watched days apart from forced ones | Each count is the number of logged days of its kind. No forced day changes a figure for watched days, or the other way round. Unfiltered, a watched table's two columns add up to all the watched days. | That each count lands in the right cell, its bar, and the word for its gap |
-| Remedies are compared using identical weather and luck | Every replay uses the same rolls on the same day. No remedy changes any day's rain, or anything else that isn't downstream of it. The season left alone matches each day that you watched. | The pictures, charts and totals of the replay, and that the ranking lists all eight remedies |
+| Causes never form a loop | No chain of arrows comes back to its start, in the true diagram or in yours. An arrow, or a whole diagram, is refused just when it has a repeat or a loop. A refused loop, and any chain between two factors, follows real arrows. | The gestures, and the words that spell out a loop or a chain |
+| Forcing a factor changes only that factor and what lies downstream | In any world and with any luck, a forced factor has the value that was forced, and whatever isn't downstream of it is as it would have been. The log has the eight watched weeks and then those that you paid for. A trial forces just the days of its own week, and changes no earlier day. | That a cause moves its effect by as much as it should, which is compared with a plain model |
+| Tables show exact day counts, and keep watched days apart from forced ones | A row's two columns count just the logged days with the suspect on and with it off, for the table and the filter that were asked for. No forced day changes a figure for watched days, or the other way round. Unfiltered, they add up to all the watched days, or to all the days of the suspect's trials. "More" and "Less" never point against the figures. | That the page asks for the right row and puts it in the right cells, the bars, and how large a gap earns each word |
+| Remedies are compared using identical weather and luck | Every replay uses the same rolls on the same day. No remedy changes any day's rain, or anything else that isn't downstream of it. The season left alone matches each day that you watched. The ranking has each remedy once, best first, with its replay's count of days with gulls. | The pictures and charts, and that the page shows the right replay's totals |
+| The ending tells the truth | The links that it reveals are the ones that made the days. An arrow is marked right just when it's in the true diagram, and otherwise by which of its ends, if either, leads to the other. Each star is won just when it should be: for fewer days with gulls than both a ban and doing nothing, for a remedy that no other beats, and for exactly the true arrows. | How the diagrams and stars are drawn, and most of the moral (see below) |
+| Your choices stay as you made them | You can't spend more than the budget. Buying, drawing, rubbing out and choosing a remedy each do just that, and nothing changes once a remedy is chosen. | The prices, saving, starting again, and play in two tabs, which is compared with a plain model |
 
-It's also proved that you can't overspend, that nothing can be bought, drawn or chosen again once a remedy is chosen, and that an arrow is marked right just when it's in the true diagram. The claims are about calls that return, so they don't rule out a panic.
+**The moral** is the ending's sentence about the van. Its reason is checked against the season each time that it's worked out, and it's proved that no reason gets past that check wrongly. So "the gulls bring the van" means that holding them on gives more days with the van than holding them off, and a common cause moves the van and the gulls the same way. The rest is tested at all 999 airfields, against their exact odds: there's always a reason, its words are true, and holding still the causes that it names stops the two from going together.
 
-The stars, saving, and play in two tabs are only tested. So is the fairness of the puzzles: a test goes through all 999, and finds that the van looks guilty, that banning it doesn't help, and that some remedy at least halves the days with gulls.
+**The fairness of the puzzles** isn't proved. A made-up airfield is checked as it's made, and a test goes through all 999. It finds that the van looks guilty, that banning it doesn't help, and that some remedy at least halves the days with gulls. Nothing checks that the budget is enough to find every link.
+
+**Where the proofs stop.** They cover site/src/rules, and not the views or the saved state that call it. They're about calls that return, so in general they don't rule out a panic, though rubbing out an arrow is proved not to panic unless the stack runs out. That the dice are fair, and that making up an airfield ends, are only tested. A save is checked as it's loaded, and is refused if it has a loop, overspends or overruns the season.
 
 ## Choices where the brief was silent
 
@@ -36,18 +40,19 @@ The stars, saving, and play in two tabs are only tested. So is the fairness of t
 - The days of a trial count only in the forced table of the factor that was forced.
 - A gap is called "More" or "Less" if luck would open it about one time in 100, and gets a question mark at one time in 20. So a fluke can still fool you, and a second trial is the cure.
 - Your arrows don't say whether a cause raises or lowers its effect, and aren't marked on that.
+- If the gulls bring the van, the moral says only that. Otherwise it names the causes that the two share, leaving out any that another accounts for.
 - Starting an airfield again brings the same luck. Tabs share one game, including which airfield is open.
 
 ## The code
 
 | In site/src | What it has |
 |-|-|
-| rules/ | The diagram, the world, the season, the counts and the airfields, with all of the claims and no views |
+| rules/ | The diagram, the world, the season, the counts, the airfields and the ending's verdicts, with all of the claims and no views |
 | game.stet | The saved state |
 | study/ | The log, the tables, the trials and your diagram |
 | ending/ | The replay and the reveal |
 | scene/, parts/ | The picture of the airfield, and the chart and the board that both screens use |
 
-A save holds only an airfield's number and your choices. So a change to the links, the seeds or the way that airfields are made up also changes games that are under way.
+A save holds only an airfield's number and your choices. So a change to the links, the seeds or the way that airfields are made up also changes games that are under way. A test in rules/airfield.tests pins the name, the links and every day of all 999, and fails on such a change.
 
 The page uses Stet's look, icons, tabs and dialogs, and extra/data_table for its three tables. It leaves toasts, because a refusal belongs beside the thing that was refused and shouldn't fade, and tooltips, because the hints have to be readable on a phone.
