@@ -1,8 +1,15 @@
 // Steps and readings that the page tests share.
-import test_tabs { BrowserTab, css, role, wait }
+import test_tabs { BrowserTab, css, open_tab, role, wait }
 import ./rules/factor { Factor }
 import ./rules/inquiry { trial_price }
 import ./words { on_or_off }
+
+pub fn open_airfield(number: Int) -> BrowserTab {
+  tab = open_tab("/")
+  tab.store(:local, "gulls", `{"current":` + "{number}" + "}")
+  tab.reload()
+  tab
+}
 
 // Returns the factors that the scene matched by `selector` is showing.
 pub fn pictured(tab: BrowserTab, selector: Str = ".scene") -> List<Factor> {

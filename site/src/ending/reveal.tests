@@ -1,5 +1,5 @@
 import test_tabs { BrowserTab, css, open_tab }
-import ../helpers { choose_remedy, draw_arrow }
+import ../helpers { choose_remedy, draw_arrow, open_airfield }
 import ../rules/airfield { Charted }
 import ../rules/factor { Factor, Setting }
 
@@ -9,13 +9,6 @@ fn finish(tab: BrowserTab, measure: Str) {
   choose_remedy(tab, measure)
   expect tab.count(css(".truth")) == 0
   tab.click("Skip to the end")
-}
-
-fn open_airfield(number: Int) -> BrowserTab {
-  tab = open_tab("/")
-  tab.store(:local, "gulls", `{"current":` + "{number}" + "}")
-  tab.reload()
-  tab
 }
 
 fn gull_days_with(factor: Factor, is_on: Bool) -> Int {

@@ -1,5 +1,5 @@
 import test_tabs { BrowserTab, css, open_tab, role, wait }
-import ../helpers { marked_days, pictured, purse, run_trial, watch_week }
+import ../helpers { marked_days, open_airfield, pictured, purse, run_trial, watch_week }
 import ../rules/factor { Factor }
 
 with test_tabs
@@ -165,6 +165,13 @@ test "each size and direction of gap has its own word" {
   expect tab.texts(gaps) == ["▲ More", "▽ Less?", "▲ More", "▲ More", "△ More?"]
   tab.click(role(:tab, "Worms"))
   expect cells(tab, "watched", 3) == ["Boats", "15 of 36", "16 of 20", "▼ Less"]
+}
+
+// Three of these 27 days had gulls, so luck would put them on the van's one day one time in nine.
+test "a single day doesn't convict the van" {
+  tab = open_airfield(723)
+  tab.type("Count", "only days with no mowing")
+  expect cells(tab, "watched", 1) == ["Gulls", "1 of 1", "2 of 26", "Unclear"]
 }
 
 test "a bar and a gap's word go by the filtered days alone" {
