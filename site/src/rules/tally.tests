@@ -93,3 +93,40 @@ fn word_at(z: F64) -> Verdict {
   if z < -2.576 { return :less }
   if z > 0.0 { :perhaps_more } else { :perhaps_less }
 }
+
+// The chance of each number of hits, if each day has the same chance whatever its column.
+fn spread(days: Size, chance: F64) -> List<F64> {
+  var chances: List<F64> = [1.0]
+  for _ in 0..days {
+    (if_missed, if_hit) = (chances + [0.0], [0.0] + chances)
+    chances =
+      List.filled_by(if_hit.size, hits => if_missed[hits] * (1.0 - chance) + if_hit[hits] * chance)
+  }
+
+  chances
+}
+
+// How often a suspect that has no effect at all gets one of these words.
+fn chance_of_a_fluke(words: [Verdict], on_days: Size, off_days: Size, chance: F64) -> F64 {
+  var total = 0.0
+  off_chances = spread(off_days, chance)
+  for on_hits, on_chance in spread(on_days, chance) {
+    for off_hits, off_chance in off_chances {
+      if words.has(verdict_of((on_hits, on_days), (off_hits, off_days))) {
+        total += on_chance * off_chance
+      }
+    }
+  }
+
+  total
+}
+
+test "luck alone earns a word no more than about once in 100, or with a question mark once in 20" {
+  (few, many) = (each(1, 2, 3, 4, 7, 14), each(7, 14, 30, 56, 168))
+  for chance in [0.02, 0.07, 0.15, 0.3, 0.5, 0.86, 0.97] {
+    for (on, off) in [(few, many), (many, few)] {
+      expect chance_of_a_fluke([:more, :less], on, off, chance) < 0.015
+      expect chance_of_a_fluke([:more, :perhaps_more, :perhaps_less, :less], on, off, chance) < 0.07
+    }
+  }
+}
