@@ -38,7 +38,7 @@ It's written in Stet, whose pages are experimental. It has only been tried in Ch
 - A season has 26 weeks, of which 8 are in the log when you arrive. Causes act within a day, and one day has no effect on the next.
 - A trial can force any of the six factors. A remedy can't be the rain, since remedies have to share their weather, or the gulls themselves.
 - The days of a trial count only in the forced table of the factor that was forced.
-- A gap is called "More" or "Less" if luck would open it about one time in 100, and gets a question mark at one time in 20. So a fluke can still fool you, and a second trial is the cure.
+- Luck alone earns a gap "More" or "Less" at most about one time in 100, and the word with a question mark about one time in 20, however short a column is. So a fluke can still fool you, and a second trial is the cure.
 - Your arrows don't say whether a cause raises or lowers its effect, and aren't marked on that.
 - If the gulls bring the van, the moral says only that. Otherwise it names the causes that the two share, leaving out any that another accounts for.
 - Starting an airfield again brings the same luck. Tabs share one game, including which airfield is open.

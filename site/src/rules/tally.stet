@@ -96,12 +96,13 @@ pub proof fn no_forced_day_is_lost(log: [Entry], cause: Factor, effect: Factor) 
   claim row.when_on.days + row.when_off.days == log.count(entry => entry.forced?.factor == cause)
 }
 
-// These are chi-squared scores, in hundredths. Luck alone reaches the first about one time in 20,
-// and the second about one time in 100.
-const suggestive_score = 384
-const convincing_score = 663
+// A gap has to be rarer than this among all the ways that its hits could have fallen, to get a word
+// with a question mark, or one without. Between two whole weeks, the rough verdict is stricter.
+const suggestive_chance = 0.1
+const convincing_chance = 0.02
 
-// Weighs a gap by the "N - 1" chi-squared test, which suits small counts.
+// The word for a gap. The rough verdict makes too much of a short column, so it's toned down
+// wherever the exact odds don't bear it out.
 pub fn Comparison.verdict(self) -> Verdict {
   claim (result == :nothing_to_compare) == (@when_on.days == 0 or @when_off.days == 0)
 
@@ -109,6 +110,43 @@ pub fn Comparison.verdict(self) -> Verdict {
   claim if result is :more | :perhaps_more { is_larger_share(@when_on, @when_off) }
   claim if result is :less | :perhaps_less { is_larger_share(@when_off, @when_on) }
 
+  rough = @rough_verdict()
+  (chance, hedged) = match rough {
+    :more | :perhaps_more => (chance_of_lead(@when_on, @when_off), Verdict.perhaps_more)
+    :less | :perhaps_less => (chance_of_lead(@when_off, @when_on), Verdict.perhaps_less)
+    :could_be_luck | :nothing_to_compare => return rough
+  }
+
+  if chance >= suggestive_chance { return :could_be_luck }
+  if chance >= convincing_chance { hedged } else { rough }
+}
+
+// The chance that `leader` would have at least its hits, if both columns' were dealt at random
+// among their days. This is Fisher's exact test.
+fn chance_of_lead(leader: Count, other: Count) -> F64 {
+  hits = leader.hits + other.hits
+  var deals = 0.0
+  for dealt in leader.hits..=min(hits, leader.days) {
+    deals += ways_to_pick(dealt, leader.days) * ways_to_pick(hits - dealt, other.days)
+  }
+
+  deals / ways_to_pick(hits, leader.days + other.days)
+}
+
+fn ways_to_pick(picked: Int, among: Int) -> F64 {
+  var ways = 1.0
+  for taken in 0..picked { ways = ways * F64(among - taken) / F64(taken + 1) }
+  ways
+}
+
+// These are chi-squared scores, in hundredths. Unless a column is short, luck alone reaches the
+// first about one time in 20, and the second about one time in 100.
+const suggestive_score = 384
+const convincing_score = 663
+
+// Weighs a gap by the "N - 1" chi-squared test. Airfields are made up by this, so a change to it
+// would swap them under saved games. The player is shown `verdict`.
+pub fn Comparison.rough_verdict(self) -> Verdict {
   (on, off) = (@when_on, @when_off)
   if on.days == 0 or off.days == 0 { return :nothing_to_compare }
 

@@ -72,6 +72,19 @@ fn standard_errors(on: (Size, Size), off: (Size, Size)) -> F64 {
   (F64(on.0) / F64(on.1) - F64(off.0) / F64(off.1)) / variance.sqrt()
 }
 
+// The chance that the first column would do this well, if the hits were shuffled among the days.
+fn chance_by_shuffling(first: (Size, Size), second: (Size, Size)) -> F64 {
+  (firsts, seconds) = (spread(first.1, 0.5), spread(second.1, 0.5))
+  var as_good = 0.0, all = 0.0
+  for hits, chance in firsts {
+    rest = seconds.get(first.0 + second.0 - hits) else continue
+    all += chance * rest
+    if hits >= first.0 { as_good += chance * rest }
+  }
+
+  as_good / all
+}
+
 test "columns of any length get their word at one chance in 20, and one in 100" {
   (on_days, off_days) = (each(1, 7, 20, 91), each(1, 14, 36, 91))
   for on_hits in 0..=on_days {
@@ -82,15 +95,21 @@ test "columns of any length get their word at one chance in 20, and one in 100" 
 
       // The code rounds the thresholds, so a gap that's right on one may go either way.
       if [1.960, 2.576].any(threshold => (z.abs() - threshold).abs() < 0.002) { continue }
-      expect verdict_of(on, off) == word_at(z)
+      if z.abs() < 1.960 {
+        expect verdict_of(on, off) == :could_be_luck
+        continue
+      }
+
+      shuffled = if z > 0.0 { chance_by_shuffling(on, off) } else { chance_by_shuffling(off, on) }
+      expect verdict_of(on, off) == word_at(z, shuffled)
     }
   }
 }
 
-fn word_at(z: F64) -> Verdict {
-  if z.abs() < 1.960 { return :could_be_luck }
-  if z > 2.576 { return :more }
-  if z < -2.576 { return :less }
+fn word_at(z: F64, shuffled: F64) -> Verdict {
+  if shuffled >= 0.1 { return :could_be_luck }
+  if z > 2.576 and shuffled < 0.02 { return :more }
+  if z < -2.576 and shuffled < 0.02 { return :less }
   if z > 0.0 { :perhaps_more } else { :perhaps_less }
 }
 

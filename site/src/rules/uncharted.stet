@@ -52,11 +52,11 @@ fn pick_links(edit dice: random.Rng) -> List<Link> {
 // The van has to look guilty and be innocent, and there has to be a remedy that's worth finding.
 fn is_fair(season: Season, links: [Link]) -> Bool {
   opening = season.log(List.filled(opening_weeks, Week.watched))
-  if compare(opening, :watched, :van, :gulls).verdict() != :more { return false }
+  if compare(opening, :watched, :van, :gulls).rough_verdict() != :more { return false }
 
   // The van mustn't go with the gulls by a mere fluke of the opening weeks.
   whole_log = season.log(List.filled(season_weeks, Week.watched))
-  if compare(whole_log, :watched, :van, :gulls).verdict() != :more { return false }
+  if compare(whole_log, :watched, :van, :gulls).rough_verdict() != :more { return false }
 
   untouched = gull_days(season, none)
   untouched >= fewest_gull_days
@@ -71,6 +71,6 @@ pub fn can_be_found(link: Link, season: Season) -> Bool {
     Week.trial(Setting { factor: link.from, is_on: week % 2 == 0 })
   })
 
-  verdict = compare(season.log(weeks), :forced, link.from, link.to).verdict()
+  verdict = compare(season.log(weeks), :forced, link.from, link.to).rough_verdict()
   if link.points > 0 { verdict == :more } else { verdict == :less }
 }
