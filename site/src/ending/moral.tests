@@ -51,6 +51,11 @@ test "a cause that another one accounts for isn't named" {
   expect moral_at(8).ends_with("because both depend on the worms.")
 }
 
+// At 4 the mowing books the van and brings the gulls, which is most of why they go together.
+test "a shared cause is named even where the gulls also bring the van" {
+  expect moral_at(4).ends_with("the gulls bring the van. Both also depend on the mowing.")
+}
+
 const rounding = 1e-9
 
 // This is above 0 if the van and the gulls turn up together more often than they would by chance.
