@@ -78,22 +78,25 @@ fn accounts_for_it(links: [Link], named: [Factor]) -> Bool {
     })
 }
 
+// Whichever reason it gives, nothing else is left that brings the van and the gulls together.
 fn is_true(moral: Str, links: [Link]) -> Bool {
   van_effect = lift(links, :van, :gulls)
-  (opening, ending) = moral.cut_text(" because both depend on the ")
+  (opening, ending) = moral.cut_text(" depend on the ")
   named = Factor.all.filter(factor => (ending else "").contains(factor.name))
-  match opening {
+  match opening.strip_suffix(" Both also") else opening {
     "The manager had it backwards. The van doesn't bring the gulls: the gulls bring the van." =>
-      van_effect.abs() < rounding and lift(links, :gulls, :van) > rounding
-    "The van has no effect on the gulls. They turn up together" =>
+      van_effect.abs() < rounding
+        and lift(links, :gulls, :van) > rounding
+        and accounts_for_it(links.filter(link => link.from != :gulls), named)
+    "The van has no effect on the gulls. They turn up together because both" =>
       van_effect.abs() < rounding and accounts_for_it(links, named)
-    "The van drives gulls away. It only looked guilty" =>
+    "The van drives gulls away. It only looked guilty because both" =>
       van_effect < -rounding and accounts_for_it(links, named)
     else => false
   }
 }
 
-test "at every airfield, the moral is true by the exact odds" {
+test "at every airfield, the moral is the whole truth by the exact odds" {
   set_time_limit(2m)
   var untrue = List<Int>()
   for number in 1..=last_number {
