@@ -27,7 +27,7 @@ It's written in Stet, whose pages are experimental. It has only been tried in Ch
 | The ending tells the truth | The links that it reveals are the ones that made the days. An arrow is marked right just when it's in the true diagram, and otherwise by which of its ends, if either, leads to the other. Each star is won just when it should be: for fewer days with gulls than both a ban and doing nothing, for a remedy that no other beats, and for exactly the true arrows. | How the diagrams and stars are drawn, and most of the moral (see below) |
 | Your choices stay as you made them | You can't spend more than the budget. Buying, drawing, rubbing out and choosing a remedy each do just that, and nothing changes once a remedy is chosen. | The prices, saving, starting again, and play in two tabs, which is compared with a plain model |
 
-**The moral** is the ending's sentence about the van. Its reason is checked against the season each time that it's worked out, and it's proved that no reason gets past that check wrongly. So "the gulls bring the van" means that holding them on gives more days with the van than holding them off, and a common cause moves the van and the gulls the same way. The rest is tested at all 999 airfields, against their exact odds: there's always a reason, its words are true, and holding still the causes that it names stops the two from going together.
+**The moral** is the ending's sentence about the van. Its reason is checked against the season each time that it's worked out, and it's proved that no reason gets past that check wrongly. So "the gulls bring the van" means that holding them on gives more days with the van than holding them off, and a common cause moves the van and the gulls the same way, with the gulls' own links taken out if they bring the van. The rest is tested at all 999 airfields, against their exact odds: there's always a reason, its words are true, and taking away what it names stops the two from going together.
 
 **The fairness of the puzzles** isn't proved. A made-up airfield is checked as it's made, and a test goes through all 999. It finds that the van looks guilty, that banning it doesn't help, and that some remedy at least halves the days with gulls. Nothing checks that the budget is enough to find every link.
 
@@ -40,7 +40,7 @@ It's written in Stet, whose pages are experimental. It has only been tried in Ch
 - The days of a trial count only in the forced table of the factor that was forced.
 - Luck alone earns a gap "More" or "Less" at most about one time in 100, and the word with a question mark about one time in 20, however short a column is. So a fluke can still fool you, and a second trial is the cure.
 - Your arrows don't say whether a cause raises or lowers its effect, and aren't marked on that.
-- If the gulls bring the van, the moral says only that. Otherwise it names the causes that the two share, leaving out any that another accounts for.
+- The moral names the causes that the van and the gulls share, leaving out any that another accounts for. Where the gulls bring the van, it says so first, and names only causes that would bring the van without their help.
 - Starting an airfield again brings the same luck. Tabs share one game, including which airfield is open.
 
 ## The code

@@ -5,7 +5,7 @@ import ./factor { Factor }
 import ./season { Season }
 
 pub type Explanation =
-  | gulls_bring_van
+  | gulls_bring_van(common_causes: List<Factor>)
   | van_does_nothing(common_causes: List<Factor>)
   | van_drives_gulls_away(common_causes: List<Factor>)
 
@@ -13,7 +13,10 @@ pub type Explanation =
 pub fn explain(season: Season) -> Explanation? {
   spec truth = season.world.causes
   claim match result {
-    some(:gulls_bring_van) => season.sway(:gulls, :van) > 0 and not truth.leads_to(:van, :gulls)
+    some(:gulls_bring_van(causes)) =>
+      season.sway(:gulls, :van) > 0
+        and not truth.leads_to(:van, :gulls)
+        and (causes.is_empty() or are_to_blame(causes, season.without_effects_of(:gulls)))
     some(:van_does_nothing(causes)) =>
       not truth.leads_to(:van, :gulls) and are_to_blame(causes, season)
     some(:van_drives_gulls_away(causes)) =>
@@ -22,12 +25,12 @@ pub fn explain(season: Season) -> Explanation? {
   }
 
   diagram = season.world.causes
-  if diagram.leads_to(:gulls, :van) and season.sway(:gulls, :van) > 0 { return :gulls_bring_van }
+  if diagram.leads_to(:gulls, :van) and season.sway(:gulls, :van) > 0 {
+    // Whatever brings the gulls then brings the van too, so a common cause has to do it without them.
+    return :gulls_bring_van(common_causes(season.without_effects_of(:gulls)))
+  }
 
-  shared =
-    Factor.all.filter(factor => reaches_both(diagram, factor) and moves_both_alike(season, factor))
-  named = worth_naming(diagram, shared)
-  causes = shared.filter(factor => named.has(factor))
+  causes = common_causes(season)
   if causes.is_empty() { return none }
   if not diagram.leads_to(:van, :gulls) { return :van_does_nothing(causes) }
   if season.sway(:van, :gulls) < 0 { :van_drives_gulls_away(causes) } else { none }
@@ -41,6 +44,16 @@ spec fn are_to_blame(causes: [Factor], season: Season) -> Bool {
       and ((season.sway(cause, :van) > 0 and season.sway(cause, :gulls) > 0)
         or (season.sway(cause, :van) < 0 and season.sway(cause, :gulls) < 0))
   }
+}
+
+fn common_causes(season: Season) -> List<Factor> {
+  claim result.is_empty() or are_to_blame(result, season)
+
+  diagram = season.world.causes
+  shared =
+    Factor.all.filter(factor => reaches_both(diagram, factor) and moves_both_alike(season, factor))
+  named = worth_naming(diagram, shared)
+  shared.filter(factor => named.has(factor))
 }
 
 fn moves_both_alike(season: Season, factor: Factor) -> Bool {

@@ -26,6 +26,10 @@ pub fn Season.new(take world: World, seed: Int) -> Season {
   Season { world, luck: List.filled_by(season_days, date => roll_luck(seed, date)) }
 }
 
+pub fn Season.without_effects_of(self, cause: Factor) -> Season {
+  Season { ..self, world: @world.without_effects_of(cause) }
+}
+
 fn roll_luck(seed: Int, date: Int) -> Luck {
   var dice = random.stream(seed, date)
   Luck { rolls: per_factor(_ => dice.below(100)) }

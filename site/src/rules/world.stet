@@ -64,6 +64,15 @@ fn base_chance(influences: [Influence], factor: Factor) -> Roll {
 
 pub fn World.influence(self, from: Factor, to: Factor) -> Points { @points[Int(from)][Int(to)] }
 
+// Returns the world that the other arrows would make, if `cause` had no effects.
+pub fn World.without_effects_of(self, cause: Factor) -> World {
+  claim result.causes.arrows == @causes.arrows.filter(arrow => arrow.from != cause)
+
+  rest = @causes.arrows.filter(arrow => arrow.from != cause)
+  World.of(rest.map(arrow => Influence { arrow, points: @influence(arrow.from, arrow.to) }))
+    else panic("part of a world is a world")
+}
+
 // The percent chance of `factor`, given the rest of the day. It may be below 0 or above 100.
 fn World.chance(self, factor: Factor, day: Day) -> Int {
   pulls = per_factor(cause => if day.has(cause) { @influence(cause, factor) } else { 0 })
