@@ -98,3 +98,12 @@ test "starting one airfield again leaves the others as they were" {
   open_list(tab)
   expect tab.texts(css(".choice small")) == ["17 weeks left", "Not begun", "Not begun"]
 }
+
+test "starting again in another tab hides none of the opening days in this one" {
+  (tab, other) = (open_tab("/"), open_tab("/"))
+  tab.click("Force on, £100")
+  open_list(other)
+  other.click("Start Saltings again")
+  other.click("Start again")
+  expect tab.texts(css(".watched tbody tr:nth-child(1)")) == ["Gulls 34 of 36 1 of 20 ▲ More"]
+}
