@@ -1,5 +1,5 @@
-import test_tabs { BrowserTab, css, open_tab, wait }
-import ./helpers { choose_remedy, draw_arrow, has_arrow, marked_days, purse, run_trial }
+import test_tabs { BrowserTab, css, open_tab, role, wait }
+import ./helpers { choose_remedy, draw_arrow, has_arrow, marked_days, node, purse, run_trial }
 
 with test_tabs
 
@@ -106,4 +106,37 @@ test "starting again in another tab hides none of the opening days in this one" 
   other.click("Start Saltings again")
   other.click("Start again")
   expect tab.texts(css(".watched tbody tr:nth-child(1)")) == ["Gulls 34 of 36 1 of 20 ▲ More"]
+}
+
+type Task = play_week | pick_day | filter | question | pick_cause | rub_out | choose | replay
+
+fn begin(tab: BrowserTab, task: Task) {
+  match task {
+    :play_week => tab.click("Watch a week, £20")
+    :pick_day => tab.type("Day to show", "3")
+    :filter => tab.type("Count", "only days with rain")
+    :question => tab.click(role(:tab, "Boats"))
+    :pick_cause => tab.click(node(:rain))
+    :rub_out => tab.click("Rub out Van → Gulls")
+    :choose => tab.click("Choose a remedy…")
+    :replay => choose_remedy(tab, "Ban the van")
+  }
+}
+
+test "whatever a tab was doing, a new game looks as it does in a new tab, wherever it was begun" {
+  set_time_limit(2m)
+  (task, is_restart) = (each(Task.all), each(true, false))
+  (tab, other) = (open_tab("/"), open_tab("/"))
+  draw_arrow(tab, :van, :gulls)
+  begin(tab, task)
+  if is_restart {
+    open_list(other)
+    other.click("Start Saltings again")
+    other.click("Start again")
+  } else {
+    go_to_number(other, "2")
+  }
+
+  fresh = open_tab("/").screen()
+  expect tab.screen() == fresh and other.screen() == fresh
 }
