@@ -13,10 +13,9 @@ pub type Explanation =
 pub fn explain(season: Season) -> Explanation? {
   spec truth = season.world.causes
   claim match result {
-    some(:gulls_bring_van(causes)) =>
-      season.sway(:gulls, :van) > 0
-        and not truth.leads_to(:van, :gulls)
-        and (causes.is_empty() or are_to_blame(causes, season.without_effects_of(:gulls)))
+    some(:gulls_bring_van(causes)) => season.sway(:gulls, :van) > 0
+      and not truth.leads_to(:van, :gulls)
+      and (causes.is_empty() or are_to_blame(causes, season.without_effects_of(:gulls)))
     some(:van_does_nothing(causes)) =>
       not truth.leads_to(:van, :gulls) and are_to_blame(causes, season)
     some(:van_drives_gulls_away(causes)) =>
@@ -26,7 +25,8 @@ pub fn explain(season: Season) -> Explanation? {
 
   diagram = season.world.causes
   if diagram.leads_to(:gulls, :van) and season.sway(:gulls, :van) > 0 {
-    // Whatever brings the gulls then brings the van too, so a common cause has to do it without them.
+    // Whatever brings the gulls then brings the van too, so a common cause has to do it without
+    // them.
     return :gulls_bring_van(common_causes(season.without_effects_of(:gulls)))
   }
 
