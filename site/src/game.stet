@@ -7,7 +7,13 @@ import ./rules/inquiry { Inquiry }
 import ./rules/season { Remedy, Week }
 
 // Only the player's choices are saved. The days are worked out again from the airfield's number.
-data Career { current: AirfieldNumber = 1, inquiries: Map<AirfieldNumber, Inquiry> = Map() }
+data Career {
+  current: AirfieldNumber = 1,
+  inquiries: Map<AirfieldNumber, Inquiry> = Map(),
+  // This is saved so that every tab hears of a fresh start.
+  restarts: Int = 0,
+}
+
 Career is Json
 
 live career = storage.slot("gulls", Career {})
@@ -20,10 +26,8 @@ pub live has_begun = @inquiries.has(@number)
 pub live inquiry = @inquiries.get(@number) else Inquiry()
 pub live log = @inquiry.log(@airfield.season)
 
-var restarts = 0
-
 // This changes whenever the screen should forget what it was showing.
-pub live visit = "{@number}/{@restarts}"
+pub live visit = "{@number}/{@career.value.restarts}"
 
 pub fn go_to(destination: AirfieldNumber) {
   @career.change(it => it.current = destination)
@@ -31,8 +35,11 @@ pub fn go_to(destination: AirfieldNumber) {
 }
 
 pub fn start_again(at: AirfieldNumber) {
-  @career.change(it => it.inquiries.retain((other, _) => other != at))
-  @restarts += 1
+  @career.change(it => {
+    it.inquiries.retain((other, _) => other != at)
+    it.restarts += 1
+  })
+
   Window.scroll_to("top")
 }
 
