@@ -192,3 +192,10 @@ test "the trials that can't be remedies say what they do" {
   tab.click(role(:tab, "Gulls"))
   expect tab.texts(css(".forced .offer small")) == ["Put out chips", "Net the runway"]
 }
+
+test "a gap's question mark shows on a small phone" {
+  tab = open_tab("/")
+  tab.resize(360, 740)
+  expect cells(tab, "watched", 5)[3] == "△ More?"
+  expect not tab.overflows_horizontally(css(".watched tbody tr:nth-child(5) td:nth-child(4)"))
+}
