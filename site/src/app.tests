@@ -1,4 +1,4 @@
-import test_tabs { css, open_tab, wait }
+import test_tabs { BrowserTab, css, open_tab, role, wait }
 import ./helpers { choose_remedy, draw_arrow, has_arrow, marked_days, purse, run_trial, watch_week }
 import ./rules/airfield { airfield_numbered }
 import ./rules/factor { Factor, Setting }
@@ -100,6 +100,37 @@ test "every screen fits a small phone" {
   tab.click("Skip to the end")
   expect not tab.overflows_horizontally(css("html"))
   expect not tab.overflows_horizontally(css(".league > div"))
+}
+
+// The widths between 320 and 1280 include those at which the layout has just changed, and is
+// tightest.
+const widths = [320, 360, 390, 640, 720, 730, 768, 1088, 1232, 1280]
+
+fn widths_that_cut_a_cell(tab: BrowserTab) -> List<Int> {
+  var cut = List<Int>()
+  for width in widths {
+    tab.resize(width, 800)
+    if tab.overflows_horizontally(css("td, th, th *")) { cut.push(width) }
+  }
+
+  cut
+}
+
+test "no table cuts a word or a figure short, at any width" {
+  set_time_limit(2m)
+  tab = open_tab("/")
+  expect widths_that_cut_a_cell(tab) == []
+
+  // A whole season of watching gives the longest figures.
+  tab.store(:local, "gulls", save_with(List.filled(18, `"watched"`).join(","), ""))
+  for suspect in Factor.all {
+    tab.click(role(:tab, suspect.label))
+    expect widths_that_cut_a_cell(tab) == []
+  }
+
+  choose_remedy(tab, "Ban the van")
+  tab.click("Skip to the end")
+  expect widths_that_cut_a_cell(tab) == []
 }
 
 test "clicking at random never breaks the page" {
