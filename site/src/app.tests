@@ -133,6 +133,19 @@ test "no table cuts a word or a figure short, at any width" {
   expect widths_that_cut_a_cell(tab) == []
 }
 
+fn is_under_masthead(tab: BrowserTab, target: Str) -> Bool {
+  (place, masthead) = (tab.bounding_box(target), tab.bounding_box(css(".masthead")))
+  place.y + place.height / 2.0 < masthead.y + masthead.height
+}
+
+test "going back to the filter by keyboard doesn't leave it under the masthead" {
+  tab = open_tab("/")
+  tab.resize(390, 600)
+  tab.focus("Choose a remedy…")
+  for _ in 0..7 { tab.press("shift+tab") }
+  expect tab.is_focused("Count") and not is_under_masthead(tab, "Count")
+}
+
 test "clicking at random never breaks the page" {
   set_time_limit(2m)
   tab = open_tab("/")
