@@ -146,6 +146,36 @@ test "going back to the filter by keyboard doesn't leave it under the masthead" 
   expect tab.is_focused("Count") and not is_under_masthead(tab, "Count")
 }
 
+// Goes back through every control of a screen, from its last.
+fn controls_under_masthead(tab: BrowserTab, last: Str) -> List<Text> {
+  var hidden = List<Text>()
+  tab.focus(last)
+  while not tab.is_focused(css(".masthead button")) {
+    if is_under_masthead(tab, css(":focus")) { hidden.push(tab.name_of(css(":focus"))) }
+    tab.press("shift+tab")
+  }
+
+  hidden
+}
+
+test "whatever has the keyboard's focus can be seen, on both screens and in windows of any height" {
+  set_time_limit(2m)
+  tab = open_tab("/")
+  windows = [(390, 400), (390, 600), (390, 700), (800, 360), (1280, 400), (1280, 500)]
+  draw_arrow(tab, :rain, :boats)
+  for (width, height) in windows {
+    tab.resize(width, height)
+    expect controls_under_masthead(tab, "Choose a remedy…") == []
+  }
+
+  choose_remedy(tab, "Ban the van")
+  tab.click("Skip to the end")
+  for (width, height) in windows {
+    tab.resize(width, height)
+    expect controls_under_masthead(tab, "On to the next airfield") == []
+  }
+}
+
 test "clicking at random never breaks the page" {
   set_time_limit(2m)
   tab = open_tab("/")
