@@ -15,6 +15,9 @@ main { scroll-margin-top: 100vh }
   background: var(--paper);
 }
 
+/* Whatever is scrolled to, or takes the focus, stops clear of the masthead. */
+:where(main) :global(:where(*)) { scroll-margin-top: 4rem }
+
 h1 { margin: 0; font-size: 1.8rem }
 .masthead button { margin-inline-end: auto; color: var(--foreground) }
 

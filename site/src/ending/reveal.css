@@ -1,4 +1,4 @@
-.reveal { display: grid; grid-template-columns: minmax(0, 1fr); gap: 0.8rem; scroll-margin-top: 4rem }
+.reveal { display: grid; grid-template-columns: minmax(0, 1fr); gap: 0.8rem }
 .pair { display: grid; grid-template-columns: repeat(auto-fit, minmax(min(22rem, 100%), 1fr)); gap: 0.8rem }
 
 .verdict {
