@@ -89,6 +89,13 @@ pub fn World.play(self, luck: Luck, forced: Setting?) -> Day {
   claim every factor: Factor { result.has(factor) == @decide(factor, result, luck, forced) }
   claim if forced is some(setting) { result.has(setting.factor) == setting.is_on }
 
+  // Whatever is forced, each other factor goes by its own roll.
+  claim every factor: Factor {
+    if forced?.factor != factor {
+      result.has(factor) == (luck.rolls[Int(factor)] < @chance(factor, result))
+    }
+  }
+
   // Each round settles the factors whose causes have settled. There's no loop, so they all do.
   var day = Day { factors: [false; factor_count] }
   for round in 0..factor_count {
@@ -133,6 +140,17 @@ proof fn same_causes_give_same_chance(world: World, factor: Factor, one: Day, ot
   }
 
   claim world.chance(factor, one) == world.chance(factor, other)
+}
+
+// With all else the same, a cause moves the chance of its effect by just the points on its arrow.
+pub proof fn a_cause_adds_its_points(world: World, arrow: Arrow, cause_on: Day, cause_off: Day) {
+  require cause_on.has(arrow.from) and not cause_off.has(arrow.from)
+  require every other: Factor {
+    other == arrow.from or cause_on.has(other) == cause_off.has(other)
+  }
+
+  claim world.chance(arrow.to, cause_on) - world.chance(arrow.to, cause_off)
+    == world.influence(arrow.from, arrow.to)
 }
 
 // Forcing a factor changes only that factor and what lies downstream of it.
