@@ -1,5 +1,6 @@
 import crc
 import ./factor { Factor, settings }
+import ./inquiry { Inquiry }
 import ./outcome { gull_days, rank_remedies, remedies }
 import ./season { Week, opening_weeks, season_weeks }
 import ./tally { compare }
@@ -35,6 +36,37 @@ test "the first two trials of the van don't accuse it of anything that it hasn't
         expect compare(log, :forced, :van, effect).verdict() == :could_be_luck
       }
     }
+  }
+}
+
+fn force(factor: Factor, is_on: Bool) -> Week { :trial(Setting { factor, is_on }) }
+
+fn plan_for(place: Charted) -> List<Week> {
+  match place {
+    :saltings => [
+      force(:gulls, false), force(:mowing, true), force(:worms, false), force(:mowing, false),
+      force(:gulls, true), force(:worms, true),
+    ]
+    :herring_point => [
+      force(:boats, true), force(:boats, false), force(:gulls, false), force(:gulls, true),
+    ]
+    :kestrel_down => [
+      force(:van, true), force(:van, false), :watched, :watched, :watched, :watched, :watched,
+      force(:worms, true), :watched, force(:mowing, true), :watched, :watched,
+      force(:mowing, false), force(:worms, false),
+    ]
+  }
+}
+
+test "the budget is enough to show every link at a charted airfield, with no question mark" {
+  place = each(Charted.all)
+  var inquiry = Inquiry()
+  for week in plan_for(place) { inquiry.buy(week) }
+  log = inquiry.log(place.airfield().season)
+  for link in place.airfield().links {
+    // Nothing causes the rain, so watching is enough to show its effects.
+    row = compare(log, if link.from == :rain { :watched } else { :forced }, link.from, link.to)
+    expect row.verdict() == if link.points > 0 { :more } else { :less }
   }
 }
 
