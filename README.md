@@ -16,32 +16,40 @@ It's written in Stet, whose pages are experimental. It has only been tried in Ch
     stet test           # runs the tests, some of them in Chromium
     stet release        # writes the site to site/dist
 
+## Open questions
+
+A save holds only an airfield's number and your choices, so a yes to either of the first two would change some airfields for players who have already begun them.
+
+1. **Should a made-up airfield have to be solvable within the budget?** Today a link only has to show in a whole season of trials. A random search found an affordable plan that shows every link at 987 airfields, and none at 9, 41, 88, 368, 395, 560, 570, 575, 666, 777, 802 or 904. That search knew the answer. Without it, one fixed plan and careful statistics gave the exact diagram at 836.
+2. **Should the first two trials of the van always clear it?** The page says to try the van first, and at the three written airfields that's safe. At 53 of the others, luck can make those two weeks say "More?" or "More" of the gulls, and at 14 of them "More", as at airfield 14.
+3. **Should one damaged game cost only itself?** Today all the airfields share one save, so if any part can't be read, the player is told and starts afresh everywhere. The old text is kept under "gulls.unread". Raising a price or lowering the budget would do that to anyone who had spent it all. The alternative is a record for each airfield, which would also keep the last minute of play if the browser is killed.
+
 ## The rules that it keeps
 
 | Rule | What's proved | What's only tested |
 |-|-|-|
 | Causes never form a loop | No chain of arrows comes back to its start, in the true diagram or in yours. An arrow, or a whole diagram, is refused just when it has a repeat or a loop. A refused loop, and any chain between two factors, follows real arrows. | The gestures, and the words that spell out a loop or a chain |
-| Forcing a factor changes only that factor and what lies downstream | In any world and with any luck, a forced factor has the value that was forced, and whatever isn't downstream of it is as it would have been. The log has the eight watched weeks and then those that you paid for. A trial forces just the days of its own week, and changes no earlier day. | That a cause moves its effect by as much as it should, which is compared with a plain model |
-| Tables show exact day counts, and keep watched days apart from forced ones | A row's two columns count just the logged days with the suspect on and with it off, for the table and the filter that were asked for. No forced day changes a figure for watched days, or the other way round. Unfiltered, they add up to all the watched days, or to all the days of the suspect's trials. "More" and "Less" never point against the figures. | That the page asks for the right row and puts it in the right cells, the bars, and how large a gap earns each word |
-| Remedies are compared using identical weather and luck | Every replay uses the same rolls on the same day. No remedy changes any day's rain, or anything else that isn't downstream of it. The season left alone matches each day that you watched. The ranking has each remedy once, best first, with its replay's count of days with gulls. | The pictures and charts, and that the page shows the right replay's totals |
+| Forcing a factor changes only that factor and what lies downstream | In any world and with any luck, a forced factor has the value that was forced, and whatever isn't downstream of it is as it would have been. A cause moves its effect's chance by just the points on its arrow. The log has the eight watched weeks and then those that you paid for. A trial forces just the days of its own week, and changes no earlier day. | The chance that a factor starts from, which is compared with a plain model |
+| Tables show exact day counts, and keep watched days apart from forced ones | A row's two columns count just the logged days with the suspect on and with it off, for the table and the filter that were asked for. No forced day changes a figure for watched days, or the other way round. Unfiltered, they add up to all the watched days, or to all the days of the suspect's trials. "More" and "Less" never point against the figures. | That the page asks for the right row and puts it in the right cells, the bars, how large a gap earns each word, and how often luck alone does |
+| Remedies are compared using identical weather and luck | Every replay uses the same rolls on the same day, and each factor that isn't forced goes by its own. No remedy changes any day's rain, or anything else that isn't downstream of it. The season left alone matches each day that you watched. The ranking has each remedy once, best first, with its replay's count of days with gulls. | The pictures and charts, and that the page shows the right replay's totals |
 | The ending tells the truth | The links that it reveals are the ones that made the days. An arrow is marked right just when it's in the true diagram, and otherwise by which of its ends, if either, leads to the other. Each star is won just when it should be: for fewer days with gulls than both a ban and doing nothing, for a remedy that no other beats, and for exactly the true arrows. | How the diagrams and stars are drawn, and most of the moral (see below) |
 | Your choices stay as you made them | You can't spend more than the budget. Buying, drawing, rubbing out and choosing a remedy each do just that, and nothing changes once a remedy is chosen. | The prices, saving, starting again, and play in two tabs, which is compared with a plain model |
 
 **The moral** is the ending's sentence about the van. Its reason is checked against the season each time that it's worked out, and it's proved that no reason gets past that check wrongly. So "the gulls bring the van" means that holding them on gives more days with the van than holding them off, and a common cause moves the van and the gulls the same way, with the gulls' own links taken out if they bring the van. The rest is tested at all 999 airfields, against their exact odds: there's always a reason, its words are true, and taking away what it names stops the two from going together.
 
-**The fairness of the puzzles** isn't proved. A made-up airfield is checked as it's made, and a test goes through all 999. It finds that the van looks guilty, that banning it doesn't help, and that some remedy at least halves the days with gulls. Nothing checks that the budget is enough to find every link.
+**The fairness of the puzzles** isn't proved. A made-up airfield is checked as it's made, and a test goes through all 999. It finds that the van looks guilty, that banning it doesn't help, and that some remedy at least halves the days with gulls. That the budget is enough to show every link is tested only at the three written by hand.
 
-**Where the proofs stop.** They cover site/src/rules, and not the views or the saved state that call it. They're about calls that return, so in general they don't rule out a panic, though rubbing out an arrow is proved not to panic unless the stack runs out. That the dice are fair, and that making up an airfield ends, are only tested. A save is checked as it's loaded, and is refused if it has a loop, overspends or overruns the season.
+**Where the proofs stop.** They cover site/src/rules, and not the views or the saved state that call it. They're about calls that return, so in general they don't rule out a panic, though rubbing out an arrow is proved not to panic unless the stack runs out. That the dice are fair, that making up an airfield ends, and that working out the moral never panics, are only tested. A save is checked as it's loaded, and is refused if it has a loop, overspends or overruns the season.
 
 ## Choices where the brief was silent
 
 - A season has 26 weeks, of which 8 are in the log when you arrive. Causes act within a day, and one day has no effect on the next.
 - A trial can force any of the six factors. A remedy can't be the rain, since remedies have to share their weather, or the gulls themselves.
 - The days of a trial count only in the forced table of the factor that was forced.
-- Luck alone earns a gap "More" or "Less" at most about one time in 100, and the word with a question mark about one time in 20, however short a column is. So a fluke can still fool you, and a second trial is the cure.
+- Luck alone earns a gap "More" or "Less" about one time in 100, and the word with a question mark about one time in 20. Short columns make that no worse than about 1 in 75 and 1 in 14. So a fluke can still fool you, and a second trial is the cure.
 - Your arrows don't say whether a cause raises or lowers its effect, and aren't marked on that.
 - The moral names the causes that the van and the gulls share, leaving out any that another accounts for. Where the gulls bring the van, it says so first, and names only causes that would bring the van without their help.
-- Starting an airfield again brings the same luck. Tabs share one game, including which airfield is open.
+- Starting an airfield again brings the same luck. Tabs share one game, including which airfield is open, and a fresh start clears the screen in all of them.
 
 ## The code
 
@@ -53,6 +61,6 @@ It's written in Stet, whose pages are experimental. It has only been tried in Ch
 | ending/ | The replay and the reveal |
 | scene/, parts/ | The picture of the airfield, and the chart and the board that both screens use |
 
-A save holds only an airfield's number and your choices. So a change to the links, the seeds or the way that airfields are made up also changes games that are under way. A test in rules/airfield.tests pins the name, the links and every day of all 999, and fails on such a change.
+A change to the links, the seeds or the way that airfields are made up, which includes `rough_verdict` in rules/tally.stet, also changes games that are under way. A test in rules/airfield.tests pins the name, the links and every day of all 999, and fails on such a change.
 
 The page uses Stet's look, icons, tabs and dialogs, and extra/data_table for its three tables. It leaves toasts, because a refusal belongs beside the thing that was refused and shouldn't fade, and tooltips, because the hints have to be readable on a phone.
