@@ -27,6 +27,8 @@ pub fn Season.new(take world: World, seed: Int) -> Season {
 }
 
 pub fn Season.without_effects_of(self, cause: Factor) -> Season {
+  claim identical(result.world, @world.without_effects_of(cause)) and result.luck == @luck
+
   Season { ..self, world: @world.without_effects_of(cause) }
 }
 

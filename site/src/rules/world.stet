@@ -67,6 +67,9 @@ pub fn World.influence(self, from: Factor, to: Factor) -> Points { @points[Int(f
 // Returns the world that the other arrows would make, if `cause` had no effects.
 pub fn World.without_effects_of(self, cause: Factor) -> World {
   claim result.causes.arrows == @causes.arrows.filter(arrow => arrow.from != cause)
+  claim every arrow in result.causes.arrows {
+    result.influence(arrow.from, arrow.to) == @influence(arrow.from, arrow.to)
+  }
 
   rest = @causes.arrows.filter(arrow => arrow.from != cause)
   World.of(rest.map(arrow => Influence { arrow, points: @influence(arrow.from, arrow.to) }))
