@@ -4,8 +4,8 @@ A puzzle about cause and effect. Gulls crowd the runway on days when the falcone
 
 1. **Watch.** The log records rain, mowing, worms, fishing boats, the van and the gulls. Another week of it costs £20, but it only shows what goes together.
 2. **Force.** Pick a suspect, and pay to hold it on for a week, or off. The tables count what followed. "Count" narrows them to days when a third thing was on or off, which helps to tell a direct cause from an indirect one.
-3. **Draw** arrows from causes to their direct effects. Drag, or pick one factor and then another by click, tap or Enter. Press an arrow to rub it out.
-4. **Choose a remedy.** The season is replayed with it and without it, side by side. Then you see the true diagram, how yours compares, and how every other remedy would have done.
+3. **Draw** arrows from causes to their direct effects. Drag, or pick one factor and then another by click, tap or Enter. Press an arrow to rub it out. "Your case" holds your arrows against your trials.
+4. **Choose a remedy.** The season is replayed with it and without it, side by side. Then you see the true diagram, how yours compares, which trials misled you, and how every other remedy would have done.
 
 Three airfields are written by hand, and the manager is wrong for a different reason at each. Numbers 4 to 999 are made up from the number, so a friend can play the same one. Progress is saved in the browser.
 
@@ -16,13 +16,23 @@ It's written in Stet, whose pages are experimental. It has only been tried in Ch
     stet test           # runs the tests, some of them in Chromium
     stet release        # writes the site to site/dist
 
-## Open questions
+## Your case
 
-A save holds only an airfield's number and your choices, so a yes to either of the first two would change some airfields for players who have already begun them.
+Each pair A → B has a **standing**, from B's row in A's forced table with all days counted. It's "Shown" for More or Less, "Hinted" for either with a question mark, "Not shown" for Unclear, and "Untested" until A has been forced both on and off. No watched day counts towards a standing, and "Count" changes none.
 
-1. **Should a made-up airfield have to be solvable within the budget?** Today a link only has to show in a whole season of trials. A random search found an affordable plan that shows every link at 987 airfields, and none at 9, 41, 88, 368, 395, 560, 570, 575, 666, 777, 802 or 904. That search knew the answer. Without it, one fixed plan and careful statistics gave the exact diagram at 836.
-2. **Should the first two trials of the van always clear it?** The page says to try the van first, and at the three written airfields that's safe. At 53 of the others, luck can make those two weeks say "More?" or "More" of the gulls, and at 14 of them "More", as at airfield 14.
-3. **Should one damaged game cost only itself?** Today all the airfields share one save, so if any part can't be read, the player is told and starts afresh everywhere. The old text is kept under "gulls.unread". Raising a price or lowering the budget would do that to anyone who had spent it all. The alternative is a record for each airfield, which would also keep the last minute of play if the browser is killed.
+- **The panel** lists your arrows in the order drawn, with their standings, and says when your other arrows offer a longer way round. Then come the *loose ends*: the Shown or Hinted pairs that no chain of your arrows accounts for. Shown comes first, and then they go by A and by B, as the tabs run. Press a line to see A's tables.
+- **A remedy** has the standing of its factor → Gulls. It's "Against" instead if that's Shown or Hinted, and the remedy takes the side that had the larger share of days with gulls. Any remedy can be chosen.
+- **Nothing is given away.** Until you choose, the panel and the dialog go only by your arrows and the days shown so far.
+- **The fourth star,** "Backed it with trials", is for a remedy that beats the manager and is Shown, over all the weeks paid for. It can be won within the budget at every airfield, and a game that was finished before there was such a star gets it too.
+- **The ending** gives the standing of your remedy and of each true arrow. Then it lists the *flukes*: the Shown or Hinted pairs where A doesn't truly lead to B, in the order of loose ends.
+
+## Limits
+
+The owner has settled these. A save holds only an airfield's number and your choices, so lifting either of the first two would change some airfields for players who have already begun them.
+
+1. **The budget may not show every link at a made-up airfield.** A link only has to show in a whole season of trials. A random search found an affordable plan that shows every link at 987 airfields, and none at 9, 41, 88, 368, 395, 560, 570, 575, 666, 777, 802 or 904. That search knew the answer. Without it, one fixed plan and careful statistics gave the exact diagram at 836.
+2. **The first two trials of the van don't always clear it.** The page says to try the van first, and at the three written airfields that's safe. At 53 of the others, luck can make those two weeks say "More?" or "More" of the gulls, and at 14 of them "More", as at airfield 14.
+3. **One damaged game costs them all.** The airfields share one save, so if any part can't be read, the player is told and starts afresh everywhere. The old text is kept under "gulls.unread". Raising a price or lowering the budget would do that to anyone who had spent it all. A browser that's killed can also lose the last minute of play.
 
 ## The rules that it keeps
 
