@@ -39,6 +39,12 @@ pub fn run_trial(tab: BrowserTab, factor: Factor, is_on: Bool) {
   wait(3s)
 }
 
+// Buys a week with the factor forced on, and then one with it forced off.
+pub fn run_trials(tab: BrowserTab, factor: Factor) {
+  run_trial(tab, factor, true)
+  run_trial(tab, factor, false)
+}
+
 // Returns the budget and the weeks that are left.
 pub fn purse(tab: BrowserTab) -> List<Text> { tab.texts(css(".purse dd")) }
 

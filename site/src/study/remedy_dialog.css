@@ -1,4 +1,4 @@
-.remedies { width: min(36rem, 100% - 1.5rem); max-width: none }
+.remedies { width: min(42rem, 100% - 1.5rem); max-width: none }
 form { gap: 0.8rem }
 h2 { font: 700 1.5rem var(--font-heading) }
 p { color: var(--muted-foreground); font-size: 0.9rem }
@@ -7,8 +7,10 @@ fieldset { display: grid; grid-template-columns: 1fr 1fr; gap: 0.5rem; margin: 0
 
 label {
   display: flex;
+  flex-wrap: wrap;
+  align-content: start;
   align-items: center;
-  gap: 0.6rem;
+  gap: 0.3rem 0.6rem;
   width: auto;
   padding: 0.5rem 0.7rem;
   border: 1px solid var(--border);
@@ -20,6 +22,13 @@ label {
 label:has(:checked) { border-color: var(--forced); background: var(--forced-wash) }
 input { flex: none; margin: 0 }
 small { display: block; color: var(--muted-foreground) }
+.measure { flex: 1 }
+.trials { display: flex; flex-wrap: wrap; align-items: center; gap: 0.1rem 0.5rem; width: 100% }
+
+@media (width < 44rem) {
+  fieldset { grid-template-columns: 1fr }
+  .measure { display: flex; flex-wrap: wrap; align-items: baseline; column-gap: 0.4rem }
+}
 
 @media (width < 30rem) {
   label :global(.factor-icon) { display: none }

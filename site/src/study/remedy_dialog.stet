@@ -2,12 +2,15 @@
 import widgets/dialog
 import ../game
 import ../parts/factor_icon { FactorIcon }
+import ../parts/finding { Figures, StandingBadge }
 import ../rules/diagram { Diagram }
 import ../rules/outcome { remedies }
-import ../rules/season { Remedy }
+import ../rules/season { Entry, Remedy }
+import ../rules/standing { pair_behind, remedy_standing }
 import ../words { describe_chain, measure_for, on_or_off }
 
-pub view RemedyDialog(on.close) {
+// `log` has the days shown so far, so that a week that's still playing isn't given away.
+pub view RemedyDialog(log: [Entry], on.close) {
   var chosen: Remedy? = none
 
   <dialog.Dialog aria-label="Choose a remedy" class="remedies" on.close={on.close()}>
@@ -15,20 +18,27 @@ pub view RemedyDialog(on.close) {
       <h2>"What should the manager do?"</h2>
       <p>
         "The whole season will be replayed with your remedy in force. That ends the inquiry, and your diagram is marked as it stands."
+        " Each badge says what your trials found about the gulls, and “Against” marks the side that had them more often."
       </p>
       <fieldset aria-label="Remedies">
-        for remedy in remedies key measure_for(remedy) {
+        for index, remedy in remedies key index {
           <label>
             <input
               type="radio"
               name="remedy"
               aria-label={measure_for(remedy)}
+              aria-describedby="remedy-trials-{index}"
               checked={@chosen == remedy}
               on.change={@chosen = remedy}
             />
             <FactorIcon factor={remedy.factor}/>
-            <span>
+            <span class="measure">
               {measure_for(remedy)} <small>"{remedy.factor.label} {on_or_off(remedy.is_on)}"</small>
+            </span>
+            <span id="remedy-trials-{index}" class="trials">
+              <StandingBadge standing={remedy_standing(log, remedy)}/>
+              " "
+              <Figures log={log} pair={pair_behind(remedy)}/>
             </span>
           </label>
         }

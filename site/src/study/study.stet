@@ -42,7 +42,7 @@ pub view Study() {
     <Sketch>
       <button class="primary" on.click={@is_choosing = true}>"Choose a remedy…"</button>
     </Sketch>
-    if @is_choosing { <RemedyDialog on.close={@is_choosing = false}/> }
+    if @is_choosing { <RemedyDialog log={@log} on.close={@is_choosing = false}/> }
   </div>
 }
 

@@ -1,0 +1,78 @@
+import test_tabs { BrowserTab, css, open_tab, wait }
+import ../helpers { open_airfield, run_trial, run_trials, watch_week }
+
+with test_tabs
+
+// Returns each remedy whose radio button isn't described as untested, with its description.
+fn tested_remedies(tab: BrowserTab) -> List<Text> {
+  remedies.map(measure_for).filter_map(measure => {
+    id = tab.attribute(css("input[aria-label='{measure}']"), "aria-describedby") else "missing"
+    description = tab.texts(css("#{id}")).join("")
+    if description == "Untested" { none } else { "{measure}: {description}" }
+  })
+}
+
+test "watching tests no remedy" {
+  tab = open_tab("/")
+  for _ in 0..2 { watch_week(tab) }
+  tab.click("Choose a remedy…")
+  expect tab.texts(css(".remedies .trials")) == List.filled(8, "Untested")
+}
+
+test "trials back one side of a factor, and tell against the other" {
+  tab = open_tab("/")
+  run_trials(tab, :worms)
+  tab.click("Choose a remedy…")
+  expect tested_remedies(tab) == [
+    "Scatter worms: Against more, 7 of 7 on, 0 of 7 off",
+    "Sweep up the worms: Shown more, 7 of 7 on, 0 of 7 off",
+  ]
+}
+
+test "where the gap is unclear, neither side is against" {
+  tab = open_tab("/")
+  run_trials(tab, :mowing)
+  tab.click("Choose a remedy…")
+  expect tested_remedies(tab) == [
+    "Mow every day: Not shown 6 of 7 on, 5 of 7 off",
+    "Let the grass grow: Not shown 6 of 7 on, 5 of 7 off",
+  ]
+}
+
+test "where the van drives gulls away, it's the ban that's against" {
+  tab = open_airfield(3)
+  run_trials(tab, :van)
+  tab.click("Choose a remedy…")
+  expect tested_remedies(tab) == [
+    "Book the van daily: Shown less, 0 of 7 on, 5 of 7 off",
+    "Ban the van: Against less, 0 of 7 on, 5 of 7 off",
+  ]
+}
+
+test "a fluke is shown like any other result, and more trials weaken it" {
+  tab = open_airfield(14)
+  run_trials(tab, :van)
+  tab.click("Choose a remedy…")
+  expect tested_remedies(tab) == [
+    "Book the van daily: Against more, 6 of 7 on, 0 of 7 off",
+    "Ban the van: Shown more, 6 of 7 on, 0 of 7 off",
+  ]
+
+  tab.click("Keep looking")
+  run_trials(tab, :van)
+  tab.click("Choose a remedy…")
+  expect tested_remedies(tab) == [
+    "Book the van daily: Against more, 7 of 14 on, 1 of 14 off",
+    "Ban the van: Hinted more, 7 of 14 on, 1 of 14 off",
+  ]
+}
+
+test "while a week plays, the remedies go by the days shown so far" {
+  tab = open_tab("/")
+  run_trial(tab, :worms, true)
+  tab.click("Force off, £250")
+  tab.click("Choose a remedy…")
+  expect tested_remedies(tab)[1] == "Sweep up the worms: Not shown 7 of 7 on, 0 of 1 off"
+  wait(3s)
+  expect tested_remedies(tab)[1] == "Sweep up the worms: Shown more, 7 of 7 on, 0 of 7 off"
+}
