@@ -54,7 +54,7 @@ view Choice(number: AirfieldNumber, on.go) {
 fn progress(begun: Inquiry?, season: Season) -> Text {
   so_far = begun else return "Not begun"
   remedy = so_far.remedy else return "{so_far.weeks_left().with_noun("week", "weeks")} left"
-  stars = Medal.all.count(medal => medal.is_won(season, so_far.sketch, remedy))
+  stars = Medal.all.count(medal => medal.is_won(season, so_far, remedy))
   "{stars} of {Medal.all.size} stars"
 }
 

@@ -29,7 +29,7 @@ test "each airfield keeps its own progress, which the list shows" {
   open_list(tab)
   expect tab.texts(css(".choice b")) == ["Saltings", "Herring Point", "Kestrel Down", "Sprat Ness"]
   expect tab.texts(css(".choice small"))
-    == ["2 of 3 stars", "17 weeks left", "Not begun", "Not begun"]
+    == ["2 of 4 stars", "17 weeks left", "Not begun", "Not begun"]
 
   tab.click(css(".choice", showing: "Herring Point"))
   expect purse(tab) == ["£2,100", "17"] and has_arrow(tab, :boats, :gulls)

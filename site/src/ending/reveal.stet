@@ -17,7 +17,7 @@ pub view Reveal(remedy: Remedy, on.travel) {
       <p>{explain_van(@season)}</p>
       <ul class="medals">
         for medal in Medal.all {
-          is_won = medal.is_won(@season, @sketch, remedy)
+          is_won = medal.is_won(@season, game.inquiry, remedy)
 
           <li class.won={is_won}>
             <Icon name={icons.star}/>

@@ -1,5 +1,5 @@
 import test_tabs { BrowserTab, css, open_tab }
-import ../helpers { choose_remedy, draw_arrow, open_airfield }
+import ../helpers { choose_remedy, draw_arrow, open_airfield, run_trial, run_trials, watch_week }
 import ../rules/airfield { Charted }
 import ../rules/factor { Factor, Setting }
 
@@ -40,15 +40,52 @@ test "the truth is told, and each of the player's arrows is marked" {
   expect tab.texts(css(".medals .won")) == ["Won: Beat the manager"]
 }
 
-test "a perfect inquiry wins all three stars" {
+test "a perfect inquiry wins all four stars" {
   tab = open_tab("/")
+  run_trials(tab, :worms)
   draw_arrow(tab, :gulls, :van)
   draw_arrow(tab, :rain, :boats)
   draw_arrow(tab, :rain, :worms)
   draw_arrow(tab, :mowing, :worms)
   draw_arrow(tab, :worms, :gulls)
   finish(tab, "Sweep up the worms")
-  expect tab.count(css(".medals .won")) == 3
+  expect tab.count(css(".medals .won")) == 4
+}
+
+fn stars(tab: BrowserTab) -> List<Text> {
+  tab.texts(css(".medals .won")).map(star => star.replace("Won: ", ""))
+}
+
+test "the best remedy doesn't win the fourth star by watching alone" {
+  tab = open_tab("/")
+  for _ in 0..2 { watch_week(tab) }
+  draw_arrow(tab, :van, :gulls)
+  finish(tab, "Sweep up the worms")
+  expect stars(tab) == ["Beat the manager", "Found the best remedy"]
+  tab.click("All airfields")
+  expect tab.texts(css(".choice small"))[0] == "2 of 4 stars"
+}
+
+test "a remedy that's shown and beats the manager wins the fourth star, though it isn't the best" {
+  tab = open_airfield(3)
+  run_trials(tab, :van)
+  finish(tab, "Book the van daily")
+  expect stars(tab) == ["Beat the manager", "Backed it with trials"]
+}
+
+test "a remedy that was shown by a fluke wins no star" {
+  tab = open_airfield(14)
+  run_trials(tab, :van)
+  finish(tab, "Ban the van")
+  expect stars(tab) == [] and tab.count(css(".medals li")) == 4
+}
+
+test "the fourth star counts the whole of a week that was still playing" {
+  tab = open_tab("/")
+  run_trial(tab, :worms, true)
+  tab.click("Force off, £250")
+  finish(tab, "Sweep up the worms")
+  expect stars(tab) == ["Beat the manager", "Found the best remedy", "Backed it with trials"]
 }
 
 test "agreeing with the manager wins nothing, and the league shows what would have worked" {
@@ -103,8 +140,12 @@ test "where a ban does harm, remedies are still measured against leaving things 
     == ["Book the van daily Yours", "{booked}", "−{69 - booked}"]
   expect tab.texts(css(".league tr:has(.badge:not(.yours)) td"))
     == ["Ban the van Manager's", "100", "+31"]
-  expect tab.texts(css(".medals li"))
-    == ["Won: Beat the manager", "Not won: Found the best remedy", "Not won: Drew the true diagram"]
+  expect tab.texts(css(".medals li")) == [
+    "Won: Beat the manager",
+    "Not won: Found the best remedy",
+    "Not won: Drew the true diagram",
+    "Not won: Backed it with trials",
+  ]
 }
 
 // Returns where each of a board's arrows has its head, and which way it points.
