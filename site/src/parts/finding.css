@@ -7,3 +7,7 @@
 .against { border-color: var(--wrong); color: var(--wrong) }
 
 .figures { color: var(--muted-foreground); font-size: 0.8rem; font-weight: 400; font-variant-numeric: tabular-nums }
+
+.finding { display: flex; flex-wrap: wrap; align-items: center; gap: 0.15rem 0.5rem }
+.finding b { min-width: 8.6em }
+.remark { width: 100%; color: var(--foreground); font-size: 0.8rem; font-weight: 400 }

@@ -1,11 +1,24 @@
 // What the trials found, in the words that the case, the remedies and the ending share.
 import ../rules/diagram { Arrow }
 import ../rules/season { Entry }
-import ../rules/standing { Standing, trial_row }
+import ../rules/standing { Standing, standing, trial_row }
 import ../rules/tally { Comparison }
+import ../words { describe_arrow }
 
-pub view StandingBadge(standing: Standing) {
-  <span class="badge standing {standing.name}">{standing.label}</span>
+// A line about a pair.
+pub view Finding(log: [Entry], pair: Arrow, remark: Text? = none) {
+  <span class="finding">
+    <b>{describe_arrow(pair)}</b>
+    " "
+    <StandingBadge kind={standing(log, pair)}/>
+    " "
+    <Figures log={log} pair={pair}/>
+    if remark is some(words) { " " <small class="remark">{words}</small> }
+  </span>
+}
+
+pub view StandingBadge(kind: Standing) {
+  <span class="badge standing {kind.name}">{kind.label}</span>
 }
 
 // Says how the pair's trials came out, or nothing if it's untested.

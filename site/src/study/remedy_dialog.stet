@@ -36,7 +36,7 @@ pub view RemedyDialog(log: [Entry], on.close) {
               {measure_for(remedy)} <small>"{remedy.factor.label} {on_or_off(remedy.is_on)}"</small>
             </span>
             <span id="remedy-trials-{index}" class="trials">
-              <StandingBadge standing={remedy_standing(log, remedy)}/>
+              <StandingBadge kind={remedy_standing(log, remedy)}/>
               " "
               <Figures log={log} pair={pair_behind(remedy)}/>
             </span>

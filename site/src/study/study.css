@@ -1,5 +1,5 @@
 .study { display: grid; grid-template-columns: minmax(0, 1fr) 25rem; gap: 0.8rem }
-.study > :global(.log) { grid-column: 1 / -1 }
+.study > :global(:is(.log, .case)) { grid-column: 1 / -1 }
 
 @media (width < 77rem) {
   .study { grid-template-columns: minmax(0, 1fr) 21rem }

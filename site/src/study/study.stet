@@ -4,6 +4,7 @@ import ../rules/season { Entry, Week, days_per_week }
 import ../scene/scene { Scene }
 import ../words { describe_date, on_or_off }
 import ./bench { Bench }
+import ./case_panel { CasePanel }
 import ./log { Log }
 import ./memo { Memo }
 import ./remedy_dialog { RemedyDialog }
@@ -42,6 +43,7 @@ pub view Study() {
     <Sketch>
       <button class="primary" on.click={@is_choosing = true}>"Choose a remedy…"</button>
     </Sketch>
+    <CasePanel log={@log} sketch={game.inquiry.sketch}/>
     if @is_choosing { <RemedyDialog log={@log} on.close={@is_choosing = false}/> }
   </div>
 }

@@ -1,0 +1,145 @@
+import test_tabs { BrowserTab, css, open_tab, role, wait }
+import ../helpers { draw_arrow, open_airfield, run_trial, run_trials, watch_week }
+import ../rules/factor { Factor }
+
+with test_tabs
+
+fn arrows(tab: BrowserTab) -> List<Text> { tab.texts(css(".case .arrows li")) }
+
+fn loose_ends(tab: BrowserTab) -> List<Text> { tab.texts(css(".case .loose-ends li")) }
+
+const worms_to_gulls = "Worms → Gulls Shown more, 7 of 7 on, 0 of 7 off"
+const worms_to_van = "Worms → Van Hinted more, 4 of 7 on, 0 of 7 off"
+const gulls_to_van = "Gulls → Van Shown more, 7 of 7 on, 1 of 7 off"
+
+test "an empty list says so, and the case warns of what a trial can't tell" {
+  tab = open_tab("/")
+  expect tab.is_visible("“Not shown” doesn't mean no effect, and luck can fool a trial.")
+  expect tab.texts(css(".case .lists p"))
+    == ["You haven't drawn any arrows.", "There are no loose ends."]
+  run_trials(tab, :worms)
+  expect tab.texts(css(".case .lists p")) == ["You haven't drawn any arrows."]
+  draw_arrow(tab, :rain, :boats)
+  expect tab.count(css(".case .lists p")) == 0
+}
+
+test "watched days test no arrow, and leave no loose ends" {
+  tab = open_tab("/")
+  for _ in 0..2 { watch_week(tab) }
+  draw_arrow(tab, :van, :gulls)
+  expect tab.texts(css(".watched tbody tr:nth-child(1) td:nth-child(4)")) == ["▲ More"]
+  expect arrows(tab) == ["Van → Gulls Untested"] and loose_ends(tab) == []
+}
+
+test "a loose end is tied by any chain of arrows, and comes back when the chain is broken" {
+  tab = open_tab("/")
+  run_trial(tab, :worms, true)
+  expect loose_ends(tab) == []
+  run_trial(tab, :worms, false)
+  expect loose_ends(tab) == [worms_to_gulls, worms_to_van]
+
+  draw_arrow(tab, :worms, :gulls)
+  expect arrows(tab) == [worms_to_gulls] and loose_ends(tab) == [worms_to_van]
+  draw_arrow(tab, :gulls, :van)
+  expect arrows(tab) == [worms_to_gulls, "Gulls → Van Untested"] and loose_ends(tab) == []
+  tab.click("Rub out Worms → Gulls")
+  expect arrows(tab) == ["Gulls → Van Untested"]
+  expect loose_ends(tab) == [worms_to_gulls, worms_to_van]
+}
+
+test "a loose end says when the diagram has it the other way round, and Count changes none" {
+  tab = open_tab("/")
+  run_trials(tab, :worms)
+  run_trials(tab, :gulls)
+  draw_arrow(tab, :van, :gulls)
+  expected: List<Text> = [
+    worms_to_gulls,
+    "{gulls_to_van} Your diagram has it the other way round: Van → Gulls.",
+    worms_to_van,
+  ]
+  expect loose_ends(tab) == expected
+  tab.type("Count", "only days with rain")
+  expect loose_ends(tab) == expected and arrows(tab) == ["Van → Gulls Untested"]
+
+  tab.click("Rub out Van → Gulls")
+  draw_arrow(tab, :van, :boats)
+  draw_arrow(tab, :boats, :gulls)
+  expect loose_ends(tab)[1]
+    == "{gulls_to_van} Your diagram has it the other way round: Van → Boats → Gulls."
+}
+
+test "an arrow may not be direct if the others also lead to its effect" {
+  tab = open_tab("/")
+  run_trials(tab, :worms)
+  run_trials(tab, :gulls)
+  draw_arrow(tab, :worms, :gulls)
+  draw_arrow(tab, :gulls, :van)
+  draw_arrow(tab, :worms, :van)
+  expect arrows(tab) == [
+    worms_to_gulls,
+    gulls_to_van,
+    "{worms_to_van} It may not be direct, as you also have Worms → Gulls → Van.",
+  ]
+  expect loose_ends(tab) == []
+}
+
+test "loose ends of one standing run as the tabs do, and an arrow that isn't shown has its counts" {
+  tab = open_tab("/")
+  run_trials(tab, :mowing)
+  run_trials(tab, :worms)
+  expect tab.texts(css(".loose-ends b")) == ["Worms → Van", "Worms → Gulls"]
+  expect tab.texts(css(".loose-ends .standing")) == ["Shown", "Shown"]
+  draw_arrow(tab, :mowing, :worms)
+  expect arrows(tab) == ["Mowing → Worms Not shown 6 of 7 on, 5 of 7 off"]
+}
+
+test "a cause that makes its effect rarer is a loose end too" {
+  tab = open_airfield(3)
+  run_trials(tab, :van)
+  expect loose_ends(tab) == ["Van → Gulls Shown less, 0 of 7 on, 5 of 7 off"]
+}
+
+test "all of a factor's trials are counted together" {
+  tab = open_airfield(14)
+  for _ in 0..2 { run_trials(tab, :van) }
+  expect loose_ends(tab) == [
+    "Van → Boats Hinted more, 6 of 14 on, 1 of 14 off",
+    "Van → Gulls Hinted more, 7 of 14 on, 1 of 14 off",
+  ]
+}
+
+// Works out a pair's line from its row in the forced table that's showing.
+fn line_from_table(tab: BrowserTab, from: Factor, to: Factor) -> Text {
+  cells = tab.texts(css(".forced tbody tr:has(.tint-{to.name}) td"))
+  counts = "{cells[1]} on, {cells[2]} off"
+  found = match cells[3] {
+    "▲ More" => "Shown more, {counts}"
+    "▼ Less" => "Shown less, {counts}"
+    "△ More?" => "Hinted more, {counts}"
+    "▽ Less?" => "Hinted less, {counts}"
+    "Unclear" => "Not shown {counts}"
+    else => "Untested"
+  }
+
+  "{from.label} → {to.label} {found}"
+}
+
+test "on each day that a week plays, both lists agree with the forced table" {
+  set_time_limit(2m)
+  tab = open_airfield(each(3, 14))
+  draw_arrow(tab, :van, :boats)
+  for button in ["Force off, £100", "Force on, £100", "Force on, £100"] {
+    tab.click(button)
+    wait(160ms)
+    for day in ["Monday", "Tuesday", "Wednesday", "Thursday", "Friday", "Saturday", "Sunday"] {
+      expect tab.texts(css("figcaption b"))[0].ends_with(day)
+      expect arrows(tab) == [line_from_table(tab, :van, :boats)]
+      others = [Factor.rain, Factor.mowing, Factor.worms, Factor.gulls].map(
+        effect => line_from_table(tab, :van, effect)
+      )
+      expect loose_ends(tab)
+        == others.filter(it => it.contains("Shown")) + others.filter(it => it.contains("Hinted"))
+      wait(320ms)
+    }
+  }
+}
