@@ -8,19 +8,23 @@ import ../words { describe_setting, on_or_off }
 import ./counts { Counts }
 import ./offer { Offer }
 
-// Nothing can be bought while `is_playing` says that a week is still going by.
-pub view Bench(log: [Entry], is_playing: Bool, on.buy: Week) {
-  var suspect = Factor.van
-  var only: Setting? = none
+// Whose tables are showing, and which days they count.
+pub data Question { suspect: Factor, only: Setting? = none }
 
+// Where the window is too short for both tables, the forced one is left in view.
+pub fn go_to_tables() {
+  Window.scroll_to("bench")
+  Window.scroll_into_view("forced-days")
+  Window.focus("forced-days")
+}
+
+// Nothing can be bought while `is_playing` says that a week is still going by.
+pub view Bench(log: [Entry], edit question: Question, is_playing: Bool, on.buy: Week) {
+  live suspect = @question.suspect
+  live only = @question.only
   live trials = [true, false].map(is_on => Week.trial(Setting { factor: @suspect, is_on }))
 
-  fn question(factor: Factor) {
-    @suspect = factor
-    @only = none
-  }
-
-  <section class="panel bench" aria-label="The evidence">
+  <section id="bench" class="panel bench" aria-label="The evidence">
     <header>
       <h2>"Question a suspect"</h2>
       <tabs.Tabs
@@ -28,7 +32,7 @@ pub view Bench(log: [Entry], is_playing: Bool, on.buy: Week) {
         aria-label="Suspects"
         items={Factor.all}
         selected={@suspect}
-        on.select={question(value)}
+        on.select={@question = Question { suspect: value }}
       >
         view label(factor) { <FactorName factor={factor}/> }
       </tabs.Tabs>
@@ -43,7 +47,12 @@ pub view Bench(log: [Entry], is_playing: Bool, on.buy: Week) {
         <Offer weeks={[Week.watched]} is_playing={is_playing} on.buy={on.buy(value)}/>
         <Counts log={log} source={:watched} cause={@suspect} only={@only}/>
       </section>
-      <section class="source forced">
+      <section
+        id="forced-days"
+        class="source forced"
+        aria-label="Forced days, {@suspect.name}"
+        tabindex="-1"
+      >
         <h3>
           <Icon name={icons.flask_conical}/>
           "Forced days"
@@ -54,7 +63,7 @@ pub view Bench(log: [Entry], is_playing: Bool, on.buy: Week) {
       </section>
     </tabs.Panel>
     <footer>
-      <DayFilter suspect={@suspect} only={edit @only}/>
+      <DayFilter suspect={@suspect} only={edit @question.only}/>
       <p>
         "If a gap vanishes when you hold a third thing still, that thing may be behind it. “Unclear” means that luck could easily explain a gap, and “?” that it still might."
       </p>

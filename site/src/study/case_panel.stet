@@ -1,23 +1,28 @@
 // The player's arrows, held against their trials.
+import icons { Icon }
 import ../parts/finding { Finding }
 import ../rules/case { detour, unexplained }
 import ../rules/diagram { Arrow, Diagram }
+import ../rules/factor { Factor }
 import ../rules/season { Entry }
 import ../words { describe_arrow, describe_chain }
 
 // `log` has the days shown so far. This file can't see the airfield, and so gives nothing away.
-pub view CasePanel(log: [Entry], sketch: Diagram) {
+pub view CasePanel(log: [Entry], sketch: Diagram, on.look_up: Factor) {
   live loose_ends = unexplained(log, sketch)
 
-  <section class="panel case" aria-label="Your case">
+  // The panel takes the focus if the line that had it goes.
+  <section class="panel case" aria-label="Your case" tabindex="-1">
     <header>
       <h2>"Your case"</h2>
-      <p>"“Not shown” doesn't mean no effect, and luck can fool a trial."</p>
+      <p>
+        "“Not shown” doesn't mean no effect, and luck can fool a trial. Press a line to see its tables."
+      </p>
     </header>
     <div class="lists">
       <section class="arrows">
         <h3>"Your arrows" " " <small>"What did forcing each cause do?"</small></h3>
-        <Lines log={log} sketch={sketch} pairs={sketch.arrows}>
+        <Lines log={log} sketch={sketch} pairs={sketch.arrows} on.look_up={on.look_up(value)}>
           "You haven't drawn any arrows."
         </Lines>
       </section>
@@ -26,18 +31,25 @@ pub view CasePanel(log: [Entry], sketch: Diagram) {
           "Loose ends" " "
           <small>"What did your trials find that your arrows don't explain?"</small>
         </h3>
-        <Lines log={log} sketch={sketch} pairs={@loose_ends}>"There are no loose ends."</Lines>
+        <Lines log={log} sketch={sketch} pairs={@loose_ends} on.look_up={on.look_up(value)}>
+          "There are no loose ends."
+        </Lines>
       </section>
     </div>
   </section>
 }
 
 // `children` stands in for an empty list.
-view Lines(log: [Entry], sketch: Diagram, pairs: [Arrow], children: view()) {
+view Lines(log: [Entry], sketch: Diagram, pairs: [Arrow], on.look_up: Factor, children: view()) {
   if pairs.is_empty() { <p class="muted">children()</p> }
   <ul>
     for pair in pairs key describe_arrow(pair) {
-      <li><Finding log={log} pair={pair} remark={remark(pair, sketch)}/></li>
+      <li>
+        <button class="plain" on.click={on.look_up(pair.from)}>
+          <Finding log={log} pair={pair} remark={remark(pair, sketch)}/>
+          <Icon name={icons.table_2} class="muted"/>
+        </button>
+      </li>
     }
   </ul>
 }

@@ -14,7 +14,10 @@ const gulls_to_van = "Gulls → Van Shown more, 7 of 7 on, 1 of 7 off"
 
 test "an empty list says so, and the case warns of what a trial can't tell" {
   tab = open_tab("/")
-  expect tab.is_visible("“Not shown” doesn't mean no effect, and luck can fool a trial.")
+  expect tab.has_text(
+    css(".case"),
+    "“Not shown” doesn't mean no effect, and luck can fool a trial.",
+  )
   expect tab.texts(css(".case .lists p"))
     == ["You haven't drawn any arrows.", "There are no loose ends."]
   run_trials(tab, :worms)
@@ -142,4 +145,61 @@ test "on each day that a week plays, both lists agree with the forced table" {
       wait(320ms)
     }
   }
+}
+
+fn line(pair: Str) -> Text { css(".case button", showing: pair) }
+
+fn expect_tables_of(tab: BrowserTab, suspect: Factor) {
+  expect tab.texts(css("[role=tab][aria-selected=true]")) == [suspect.label]
+  expect tab.texts(css(".watched th"))[1] == "With {suspect.name}" and tab.value("Count") == ""
+}
+
+test "pressing a line shows its cause's tables with all days counted, by pointer or keyboard" {
+  tab = open_tab("/")
+  run_trials(tab, :worms)
+  run_trials(tab, :gulls)
+  draw_arrow(tab, :van, :gulls)
+  tab.type("Count", "only days with rain")
+  tab.click(line("Gulls → Van"))
+  expect_tables_of(tab, :gulls)
+  expect line_from_table(tab, :gulls, :van) == gulls_to_van
+
+  tab.type("Count", "only days with rain")
+  tab.press_in(line("Worms → Van"), "enter")
+  expect_tables_of(tab, :worms)
+  expect tab.is_focused(role(:region, "Forced days, worms"))
+
+  tab.press_in(css(".case .arrows button"), "space")
+  expect_tables_of(tab, :van)
+}
+
+fn is_in_view(tab: BrowserTab, selector: Str, window_height: Int) -> Bool {
+  (place, masthead) = (tab.bounding_box(css(selector)), tab.bounding_box(css(".masthead")))
+  place.y >= masthead.y + masthead.height and place.y + place.height <= F64(window_height) + 1.0
+}
+
+test "pressing a line scrolls to the forced table, and to the watched one too if there's room" {
+  set_time_limit(2m)
+  tab = open_tab("/")
+  run_trials(tab, :worms)
+  for (width, height) in [(320, 480), (360, 640), (390, 844), (800, 420), (768, 700), (1280, 500)] {
+    tab.resize(width, height)
+    tab.focus(line("Worms → Van"))
+    tab.scroll_by(css(".case"), 0, 2000)
+    expect not is_in_view(tab, ".forced .counts", height)
+    tab.press("enter")
+    wait(1s)
+    expect is_in_view(tab, "#forced-days", height)
+    if width >= 768 or height >= 844 { expect is_in_view(tab, ".watched .counts", height) }
+  }
+}
+
+test "the focus stays in the panel when its line goes" {
+  tab = open_airfield(14)
+  run_trials(tab, :van)
+  other = open_tab("/")
+  tab.focus(line("Van → Gulls"))
+  draw_arrow(other, :van, :gulls)
+  wait(1s)
+  expect tab.is_focused(role(:region, "Your case"))
 }

@@ -1,9 +1,10 @@
 // The screen on which the player gathers evidence.
 import ../game
+import ../rules/factor { Factor }
 import ../rules/season { Entry, Week, days_per_week }
 import ../scene/scene { Scene }
 import ../words { describe_date, on_or_off }
-import ./bench { Bench }
+import ./bench { Bench, Question, go_to_tables }
 import ./case_panel { CasePanel }
 import ./log { Log }
 import ./memo { Memo }
@@ -19,6 +20,7 @@ pub view Study() {
   // A week is paid for at once, and then its days are shown one by one.
   var days_to_come = 0
   var is_choosing = false
+  var question = Question { suspect: :van }
 
   live log = game.log[..game.log.size - @days_to_come].list()
   live date = min(@picked_date else @log.size, @log.size - 1)
@@ -35,15 +37,20 @@ pub view Study() {
     }
   }
 
+  fn look_up(suspect: Factor) {
+    @question = Question { suspect }
+    go_to_tables()
+  }
+
   <div class="study">
     <Picture date={@date} entry={@log[@date]}/>
     <Memo airfield={game.airfield}/>
     <Log log={@log} weeks={game.inquiry.weeks()} date={@date} on.pick={@picked_date = value}/>
-    <Bench log={@log} is_playing={play_week.running} on.buy={play_week(value)}/>
+    <Bench log={@log} question={edit @question} is_playing={play_week.running} on.buy={play_week(value)}/>
     <Sketch>
       <button class="primary" on.click={@is_choosing = true}>"Choose a remedy…"</button>
     </Sketch>
-    <CasePanel log={@log} sketch={game.inquiry.sketch}/>
+    <CasePanel log={@log} sketch={game.inquiry.sketch} on.look_up={look_up(value)}/>
     if @is_choosing { <RemedyDialog log={@log} on.close={@is_choosing = false}/> }
   </div>
 }
