@@ -45,6 +45,11 @@
 
 :root, body { background: var(--paper) }
 
+/* In a tall window, a line of the case can bring a scrollbar, which mustn't shift the page. */
+@media (height > 60rem) {
+  :root { scrollbar-gutter: stable }
+}
+
 .tint-rain { --tint: var(--rain) }
 .tint-mowing { --tint: var(--mowing) }
 .tint-worms { --tint: var(--worms) }

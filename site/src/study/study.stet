@@ -6,6 +6,7 @@ import ../scene/scene { Scene }
 import ../words { describe_date, on_or_off }
 import ./bench { Bench, Question, go_to_tables }
 import ./case_panel { CasePanel }
+import ./foothold { Foothold }
 import ./log { Log }
 import ./memo { Memo }
 import ./remedy_dialog { RemedyDialog }
@@ -51,6 +52,7 @@ pub view Study() {
       <button class="primary" on.click={@is_choosing = true}>"Choose a remedy…"</button>
     </Sketch>
     <CasePanel log={@log} sketch={game.inquiry.sketch} on.look_up={look_up(value)}/>
+    <Foothold contents="{@log.size} days, {game.inquiry.sketch.arrows.size} arrows"/>
     if @is_choosing { <RemedyDialog log={@log} on.close={@is_choosing = false}/> }
   </div>
 }
