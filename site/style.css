@@ -73,3 +73,10 @@
 .panel > header { display: flex; flex-wrap: wrap; align-items: baseline; gap: 0.1rem 0.8rem }
 .panel > header h2 { margin: 0; font: 700 1.25rem var(--font-heading) }
 .panel > header p { color: var(--muted-foreground); font-size: 0.85rem }
+
+/* Two lists of findings, side by side if there's room, in the player's case and in the ending. */
+.lists { display: grid; grid-template-columns: repeat(auto-fit, minmax(min(20rem, 100%), 1fr)); gap: 0.8rem 1.5rem }
+.lists h3 { margin: 0 0 0.35rem; font: 700 0.9rem var(--font-sans) }
+.lists h3 small { display: block; color: var(--muted-foreground); font-size: 0.8rem; font-weight: 400 }
+.lists ul { margin: 0; padding: 0; list-style: none }
+.lists :is(li, p) { margin: 0; border-top: 1px solid var(--border); font-size: 0.88rem }

@@ -7,6 +7,7 @@ import ../rules/season { Remedy }
 import ./diagrams { MarkedDiagram, TrueDiagram }
 import ./league { League }
 import ./moral { explain_van }
+import ./trials { Trials }
 
 pub view Reveal(remedy: Remedy, on.travel) {
   live season = game.airfield.season
@@ -33,6 +34,7 @@ pub view Reveal(remedy: Remedy, on.travel) {
       <TrueDiagram links={game.airfield.links} sketch={@sketch}/>
       <MarkedDiagram sketch={@sketch} truth={@season.world.causes}/>
     </div>
+    <Trials log={game.log} truth={@season.world.causes} remedy={remedy}/>
     <League season={@season} chosen={remedy}/>
     <footer>
       <button on.click={on.travel()}>"All airfields"</button>

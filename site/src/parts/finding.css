@@ -9,5 +9,5 @@
 .figures { color: var(--muted-foreground); font-size: 0.8rem; font-weight: 400; font-variant-numeric: tabular-nums }
 
 .finding { display: flex; flex-wrap: wrap; align-items: center; gap: 0.15rem 0.5rem }
-.finding b { min-width: 8.6em }
+.finding b { min-width: 9em }
 .remark { width: 100%; color: var(--foreground); font-size: 0.8rem; font-weight: 400 }

@@ -1,0 +1,98 @@
+import test_tabs { BrowserTab, css, open_tab }
+import ../helpers { choose_remedy, draw_arrow, open_airfield, run_trials, watch_week }
+
+with test_tabs
+
+fn finish(tab: BrowserTab, measure: Str) {
+  choose_remedy(tab, measure)
+  expect tab.count(css(".told")) == 0
+  tab.click("Skip to the end")
+}
+
+fn chosen(tab: BrowserTab) -> Text { tab.texts(css(".told .chosen")).join("") }
+
+fn true_arrows(tab: BrowserTab) -> List<Text> { tab.texts(css(".true-arrows li")) }
+
+fn has_no_flukes(tab: BrowserTab) -> Bool {
+  tab.is_visible("There were no flukes.") and tab.count(css(".flukes li")) == 0
+}
+
+test "with no trials, the remedy and every true arrow are untested, and nothing was a fluke" {
+  tab = open_tab("/")
+  for _ in 0..2 { watch_week(tab) }
+  draw_arrow(tab, :van, :gulls)
+  finish(tab, "Sweep up the worms")
+  expect chosen(tab) == "Your remedy: Sweep up the worms Untested"
+  expect true_arrows(tab) == tab.texts(css(".truth li b")).map(arrow => "{arrow} Untested")
+  expect true_arrows(tab).size == 5 and has_no_flukes(tab)
+}
+
+test "an effect that's real but not direct isn't a fluke" {
+  tab = open_tab("/")
+  run_trials(tab, :worms)
+  run_trials(tab, :gulls)
+  draw_arrow(tab, :worms, :gulls)
+  draw_arrow(tab, :gulls, :van)
+  draw_arrow(tab, :worms, :van)
+  finish(tab, "Sweep up the worms")
+  expect has_no_flukes(tab)
+  expect tab.texts(css(".medals .won"))
+    == ["Won: Beat the manager", "Won: Found the best remedy", "Won: Backed it with trials"]
+}
+
+fn expect_ending_after_mowing_and_worms(tab: BrowserTab) {
+  expect chosen(tab) == "Your remedy: Sweep up the worms Shown more, 7 of 7 on, 1 of 7 off"
+  expect true_arrows(tab) == [
+    "Rain → Worms Untested",
+    "Mowing → Worms Not shown 6 of 7 on, 5 of 7 off",
+    "Worms → Gulls Shown more, 7 of 7 on, 1 of 7 off",
+    "Gulls → Van Untested",
+    "Rain → Boats Untested",
+  ]
+  expect has_no_flukes(tab)
+  tab.click("All airfields")
+  expect tab.texts(css(".choice small"))[0] == "3 of 4 stars"
+}
+
+test "a true arrow that the trials missed says so" {
+  tab = open_tab("/")
+  run_trials(tab, :mowing)
+  run_trials(tab, :worms)
+  finish(tab, "Sweep up the worms")
+  expect_ending_after_mowing_and_worms(tab)
+}
+
+// The page saved this text when it had only three stars.
+const old_save = `{"current":1,"inquiries":[[1,{"bought":[`
+  + `{"trial":{"factor":"mowing","is_on":true}},{"trial":{"factor":"mowing","is_on":false}},`
+  + `{"trial":{"factor":"worms","is_on":true}},{"trial":{"factor":"worms","is_on":false}}],`
+  + `"sketch":[],"remedy":{"factor":"worms","is_on":false}}]],"restarts":0}`
+
+test "a game that was finished before the fourth star has it, and the same ending" {
+  tab = open_tab("/")
+  tab.store(:local, "gulls", old_save)
+  tab.reload()
+  tab.click("Skip to the end")
+  expect_ending_after_mowing_and_worms(tab)
+}
+
+test "the flukes are named, whatever the player drew" {
+  tab = open_airfield(14)
+  run_trials(tab, :van)
+  draw_arrow(tab, :van, :gulls)
+  finish(tab, "Ban the van")
+  expect chosen(tab) == "Your remedy: Ban the van Shown more, 6 of 7 on, 0 of 7 off"
+  expect tab.texts(css(".flukes li")) == [
+    "Van → Gulls Shown more, 6 of 7 on, 0 of 7 off",
+    "Van → Rain Hinted more, 5 of 7 on, 1 of 7 off",
+    "Van → Boats Hinted more, 4 of 7 on, 0 of 7 off",
+  ]
+  expect not tab.is_visible("There were no flukes.")
+}
+
+test "a remedy that the trials were against can be chosen, and the ending says so" {
+  tab = open_airfield(3)
+  run_trials(tab, :van)
+  finish(tab, "Ban the van")
+  expect chosen(tab) == "Your remedy: Ban the van Against less, 0 of 7 on, 5 of 7 off"
+}
