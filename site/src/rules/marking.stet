@@ -77,3 +77,11 @@ pub proof fn best_remedy_tops_the_ranking(season: Season, inquiry: Inquiry, reme
   claim Medal.best_remedy.is_won(season, inquiry, remedy)
     == (gull_days(season, remedy) == rank_remedies(season)[0].gull_days)
 }
+
+// However the trials fell, a fluke can't win the fourth star for a remedy that has no effect.
+pub proof fn no_fluke_is_rewarded(season: Season, inquiry: Inquiry, remedy: Remedy) {
+  require not season.world.causes.leads_to(remedy.factor, :gulls)
+  claim not Medal.backed_by_trials.is_won(season, inquiry, remedy)
+
+  idle_remedy_changes_nothing(season, remedy)
+}

@@ -163,6 +163,6 @@ pub fn Comparison.rough_verdict(self) -> Verdict {
   if gap > 0 { :more } else { :less }
 }
 
-spec fn is_larger_share(one: Count, other: Count) -> Bool {
+pub spec fn is_larger_share(one: Count, other: Count) -> Bool {
   one.hits * other.days > other.hits * one.days
 }

@@ -19,5 +19,8 @@ pub view Foothold(contents: Text) {
     (@held_for, @scrolled) = (contents, window.scroll_y)
   }
 
-  <div class="foothold" style.top="{if @held_for == contents { @scrolled } else { far_down }}px"></div>
+  <div
+    class="foothold"
+    style.top="{if @held_for == contents { @scrolled } else { far_down }}px"
+  ></div>
 }

@@ -47,13 +47,20 @@ pub view Study() {
     <Picture date={@date} entry={@log[@date]}/>
     <Memo airfield={game.airfield}/>
     <Log log={@log} weeks={game.inquiry.weeks()} date={@date} on.pick={@picked_date = value}/>
-    <Bench log={@log} question={edit @question} is_playing={play_week.running} on.buy={play_week(value)}/>
+    <Bench
+      log={@log}
+      question={edit @question}
+      is_playing={play_week.running}
+      on.buy={play_week(value)}
+    />
     <Sketch>
       <button class="primary" on.click={@is_choosing = true}>"Choose a remedy…"</button>
     </Sketch>
     <CasePanel log={@log} sketch={game.inquiry.sketch} on.look_up={look_up(value)}/>
     <Foothold contents="{@log.size} days, {game.inquiry.sketch.arrows.size} arrows"/>
-    if @is_choosing { <RemedyDialog log={@log} on.close={@is_choosing = false}/> }
+    if @is_choosing {
+      <RemedyDialog log={@log} on.close={@is_choosing = false}/>
+    }
   </div>
 }
 
