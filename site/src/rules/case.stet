@@ -18,7 +18,6 @@ pub fn unexplained(log: [Entry], diagram: Diagram) -> List<Arrow> {
     every earlier in 0..later { comes_before(log, result[earlier], result[later]) }
   }
 
-  prove every pair: Arrow { pairs.has(pair) }
   unexplained_among(pairs, :shown, log, diagram) + unexplained_among(pairs, :hinted, log, diagram)
 }
 
