@@ -102,6 +102,33 @@ test "every screen fits a small phone" {
   expect not tab.overflows_horizontally(css(".league > div"))
 }
 
+// Six factors can have 15 arrows, and trials of the van and the mowing can fill the season.
+test "the longest case, its remedies and its ending fit the smallest phone" {
+  set_time_limit(2m)
+  arrows = Factor.all.flat_map(from => {
+    Factor.all[..Int(from)].map(to => `{"from":"` + from.name + `","to":"` + to.name + `"}`)
+  })
+
+  trials = List.filled_by(18, week => {
+    factor = if week < 12 { "mowing" } else { "van" }
+    `{"trial":{"factor":"` + factor + `","is_on":` + "{week % 2 == 0}" + "}}"
+  })
+
+  tab = open_tab("/")
+  tab.store(:local, "gulls", save_with(trials.join(","), arrows.join(",")))
+  tab.resize(320, 600)
+  expect purse(tab) == ["£0", "0"] and tab.count(css(".case .arrows li")) == 15
+  expect tab.count(css(".case .arrows .remark")) == 10 and tab.count(css(".loose-ends li")) > 0
+  expect not tab.overflows_horizontally(css("html, .case li, .finding"))
+
+  tab.click("Choose a remedy…")
+  expect not tab.overflows_horizontally(css("dialog, dialog label"))
+  tab.click(role(:radio, "Let the grass grow"))
+  tab.click("Replay the season")
+  tab.click("Skip to the end")
+  expect not tab.overflows_horizontally(css("html, .told, .finding"))
+}
+
 // The widths between 320 and 1280 include those at which the layout has just changed, and is
 // tightest.
 const widths = [320, 360, 390, 640, 720, 730, 768, 1088, 1232, 1280]

@@ -4,6 +4,8 @@ import test_tabs { BrowserTab, css, open_tab, role, wait }
 import ./helpers { choose_remedy, draw_arrow, has_arrow, marked_days, purse }
 import ./rules/factor { Factor, Setting, settings }
 import ./rules/outcome { remedies }
+import ./rules/season { Entry }
+import ./rules/tally { compare }
 import ./words { describe_arrow, measure_for, on_or_off, pounds }
 
 with test_tabs
@@ -83,6 +85,28 @@ fn expect_to_show(tab: BrowserTab, place: Place, notebook: Notebook) {
   days = airfield_numbered(place).season.log(List.filled(8, Week.watched) + notebook.weeks)
   shown = days.map(entry => Factor.all.filter(factor => entry.day.has(factor)))
   expect marked_days(tab) == shown + List.filled(182 - days.size, List<Factor>())
+  expect_case(tab, days, notebook.arrows)
+}
+
+fn standing_of(days: [Entry], pair: Arrow) -> Text {
+  match compare(days, :forced, pair.from, pair.to).verdict() {
+    :more | :less => "Shown"
+    :perhaps_more | :perhaps_less => "Hinted"
+    :could_be_luck => "Not shown"
+    :nothing_to_compare => "Untested"
+  }
+}
+
+fn expect_case(tab: BrowserTab, days: [Entry], arrows: [Arrow]) {
+  expect tab.texts(css(".case .arrows b")) == arrows.map(describe_arrow)
+  expect tab.texts(css(".case .arrows .standing")) == arrows.map(arrow => standing_of(days, arrow))
+
+  unjoined = Factor.all
+    .flat_map(from => Factor.all.map(to => Arrow { from, to }))
+    .filter(pair => not reaches(arrows, pair.from, pair.to))
+  loose_ends =
+    ["Shown", "Hinted"].flat_map(word => unjoined.filter(it => standing_of(days, it) == word))
+  expect tab.texts(css(".loose-ends b")) == loose_ends.map(describe_arrow)
 }
 
 fn play(moves: [Move]) {
