@@ -4,7 +4,7 @@ A puzzle about cause and effect. Gulls crowd the runway on days when the falcone
 
 1. **Watch.** The log records rain, mowing, worms, fishing boats, the van and the gulls. Another week of it costs £20, but it only shows what goes together.
 2. **Force.** Pick a suspect, and pay to hold it on for a week, or off. The tables count what followed. "Count" narrows them to days when a third thing was on or off, which helps to tell a direct cause from an indirect one.
-3. **Draw** arrows from causes to their direct effects. Drag, or pick one factor and then another by click, tap or Enter. Press an arrow to rub it out. "Your case" holds your arrows against your trials.
+3. **Draw** arrows from causes to their direct effects. Drag, or pick one factor and then another by click, tap or Enter. Press an arrow to rub it out. "Your case" holds your arrows against your trials, and can turn one round.
 4. **Choose a remedy.** The season is replayed with it and without it, side by side. Then you see the true diagram, how yours compares, which trials misled you, and how every other remedy would have done.
 
 Three airfields are written by hand, and the manager is wrong for a different reason at each. Numbers 4 to 999 are made up from the number, so a friend can play the same one. Progress is saved in the browser.
@@ -21,7 +21,9 @@ It's written in Stet, whose pages are experimental. It has only been tried in Ch
 Each pair A → B has a **standing**, from B's row in A's forced table with all days counted. It's "Shown" for More or Less, "Hinted" for either with a question mark, "Not shown" for Unclear, and "Untested" until A has been forced both on and off. No watched day counts towards a standing, and "Count" changes none.
 
 - **The panel** lists your arrows in the order drawn, with their standings, and says when your other arrows offer a longer way round. Then come the *loose ends*: the Shown or Hinted pairs that no chain of your arrows accounts for. Shown comes first, and then they go by A and by B, as the tabs run. Press a line to see A's tables.
-- **A remedy** has the standing of its factor → Gulls. It's "Against" instead if that's Shown or Hinted, and the remedy takes the side that had the larger share of days with gulls. Any remedy can be chosen.
+- **"Turn round"** makes A → B into B → A, in the same place in the list, and the case says so. It's free, and works while a week plays. It never adds or loses an arrow, and changes no other arrow, no logged day and no money, so a second press undoes it. The focus stays on the button, the page doesn't scroll, and the tables stay as they were.
+- **A turn that would make a loop is refused,** since causes never form one. That's so when your other arrows also lead from A to B. Nothing changes, and the case spells out the loop.
+- **A remedy** has the standing of its factor → Gulls. It's "Against" instead if that's Shown or Hinted, and the remedy takes the side that had the larger share of days with gulls. A tested remedy gives its own side first: "gulls on 0 of 7 days this way, 7 of 7 the other way". Any remedy can be chosen, and the dialog's two buttons stay in view while the remedies scroll.
 - **Nothing is given away.** Until you choose, the panel and the dialog go only by your arrows and the days shown so far.
 - **The fourth star,** "Backed it with trials", is for a remedy that beats the manager and is Shown, over all the weeks paid for. It can be won within the budget at every airfield, and a game that was finished before there was such a star gets it if it earned it.
 - **The ending** gives the standing of your remedy and of each true arrow. Then it lists the *flukes*: the Shown or Hinted pairs where A doesn't truly lead to B, in the order of loose ends.
@@ -62,7 +64,6 @@ The owner has settled these. A save holds only an airfield's number and your cho
 - Your arrows don't say whether a cause raises or lowers its effect, and aren't marked on that.
 - Pressing a line moves the focus to the forced table. If the window is too short for both tables, that's the one left in view.
 - The case is below the diagram and the buying buttons. If a line goes while the foot of the page is in view, its room is left blank so that nothing slides.
-- A remedy's counts, and its "more" or "less", are those of its factor → Gulls, so they're the same for both sides.
 - The moral names the causes that the van and the gulls share, leaving out any that another accounts for. Where the gulls bring the van, it says so first, and names only causes that would bring the van without their help.
 - Starting an airfield again brings the same luck. Tabs share one game, including which airfield is open, and a fresh start clears the screen in all of them.
 
