@@ -6,8 +6,13 @@ import ./factor { Factor, factor_count, per_factor }
 pub data Arrow { from: Factor, to: Factor }
 pub Arrow is Json
 
+pub fn Arrow.reversed(self) -> Arrow { Arrow { from: @to, to: @from } }
+
 // `around` goes once round the loop that the arrow would have closed.
 pub type Refusal = already_drawn | makes_loop(around: List<Factor>)
+
+// The arrow that was to be turned isn't there, as when another tab has just changed it.
+pub data NotDrawn {}
 
 // For each pair of factors, `first_steps` has the way to set out from one to reach the other, if
 // the arrows allow it. The claims tie it to the arrows.
@@ -174,6 +179,19 @@ pub fn Diagram.remove(edit self, arrow: Arrow) {
   rest = @arrows.filter(other => other != arrow)
   proof has_no_loop_among(self, rest)
   self = Diagram.of(rest) else panic("part of a diagram can't have a loop")
+}
+
+// The arrow keeps its place among the others.
+pub fn Diagram.turn_round(edit self, arrow: Arrow) {
+  if not @arrows.has(arrow) { fail NotDrawn {} }
+
+  // A turn is refused for the same loop as rubbing the arrow out and drawing it afresh.
+  var redrawn = copy self
+  redrawn.remove(arrow)
+  redrawn.add(arrow.reversed())
+
+  in_place = @arrows.map(other => if other == arrow { arrow.reversed() } else { other })
+  self = Diagram.of(in_place) else panic("the order of the arrows can't make a loop")
 }
 
 // A diagram is saved as its arrows. Loading draws them again, and so refuses a loop.

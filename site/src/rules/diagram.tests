@@ -37,3 +37,36 @@ test "downstream agrees with a search, whatever is drawn and rubbed out" (stroke
     }
   }
 }
+
+test "an arrow is turned in its place, unless it's missing or the others also lead to its effect" {
+  drawn: List<Arrow> = [arrow(:worms, :van), arrow(:worms, :gulls), arrow(:gulls, :van)]
+  var diagram = Diagram.of(drawn) else panic("there's no loop")
+  expect diagram.turn_round(arrow(:worms, :van)) fails :makes_loop([:van, :worms, :gulls, :van])
+  expect diagram.turn_round(arrow(:van, :gulls)) fails NotDrawn {}
+  expect diagram.arrows == drawn
+
+  diagram.turn_round(arrow(:worms, :gulls))
+  expect diagram.arrows == [arrow(:worms, :van), arrow(:gulls, :worms), arrow(:gulls, :van)]
+  expect diagram.leads_to(:gulls, :worms) and not diagram.leads_to(:worms, :gulls)
+}
+
+test "turning any arrow agrees with a search, and a second turn undoes it" (strokes: List<Arrow>) {
+  var diagram = Diagram()
+  for stroke in strokes {
+    diagram.add(stroke) catch _ { continue }
+  }
+
+  drawn = copy diagram.arrows
+  for place, Arrow { from, to } in drawn {
+    (before, after) = (drawn[..place], drawn[place + 1..])
+    if has_path(before + after, from, to) {
+      expect diagram.turn_round(arrow(from, to)) fails :makes_loop(_)
+    } else {
+      diagram.turn_round(arrow(from, to))
+      expect diagram.arrows == before + [arrow(to, from)] + after
+      diagram.turn_round(arrow(to, from))
+    }
+
+    expect diagram.arrows == drawn
+  }
+}

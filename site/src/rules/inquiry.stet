@@ -136,6 +136,10 @@ pub fn Inquiry.rub_out(edit self, arrow: Arrow) {
   if @remedy is none { @sketch.remove(arrow) }
 }
 
+pub fn Inquiry.turn_round(edit self, arrow: Arrow) {
+  if @remedy is none { @sketch.turn_round(arrow) }
+}
+
 pub fn Inquiry.decide(edit self, remedy: Remedy) {
   spec before = old self
   claim if before.remedy is none { @remedy == remedy } else { identical(self, before) }

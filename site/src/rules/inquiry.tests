@@ -23,6 +23,16 @@ test "nothing can be bought once a remedy is chosen" {
   expect inquiry.buy(:watched) fails :already_decided
 }
 
+test "an arrow can be turned with no money left, but not once a remedy is chosen" {
+  var inquiry = Inquiry()
+  for _ in 0..6 { inquiry.buy(trial_of(:rain)) }
+  inquiry.draw(Arrow { from: :van, to: :gulls })
+  inquiry.turn_round(Arrow { from: :van, to: :gulls })
+  inquiry.decide(Setting { factor: :worms, is_on: false })
+  inquiry.turn_round(Arrow { from: :gulls, to: :van })
+  expect inquiry.sketch.arrows == [Arrow { from: :gulls, to: :van }]
+}
+
 test "the log has 56 watched days, and then each week in the order that it was bought" {
   var inquiry = Inquiry()
   for week in [trial_of(:van), Week.watched, trial_of(:rain)] { inquiry.buy(week) }
