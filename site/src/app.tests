@@ -192,7 +192,7 @@ test "whatever has the keyboard's focus can be seen, on both screens and in wind
   draw_arrow(tab, :rain, :boats)
   for (width, height) in windows {
     tab.resize(width, height)
-    expect controls_under_masthead(tab, css(".case button")) == []
+    expect controls_under_masthead(tab, "Turn round Rain → Boats") == []
   }
 
   choose_remedy(tab, "Ban the van")

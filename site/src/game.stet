@@ -54,4 +54,6 @@ pub fn draw(arrow: Arrow) { change_inquiry(it => it.draw(arrow)) }
 
 pub fn rub_out(arrow: Arrow) { change_inquiry(it => it.rub_out(arrow)) }
 
+pub fn turn_round(arrow: Arrow) { change_inquiry(it => it.turn_round(arrow)) }
+
 pub fn decide(remedy: Remedy) { change_inquiry(it => it.decide(remedy)) }

@@ -6,9 +6,16 @@ import ../rules/diagram { Arrow, Diagram }
 import ../rules/factor { Factor }
 import ../rules/season { Entry }
 import ../words { describe_arrow, describe_chain }
+import ./notice { Notice }
 
 // `log` has the days shown so far. This file can't see the airfield, and so gives nothing away.
-pub view CasePanel(log: [Entry], sketch: Diagram, on.look_up: Factor) {
+pub view CasePanel(
+  log: [Entry],
+  sketch: Diagram,
+  notice: Notice,
+  on.look_up: Factor,
+  on.turn: Arrow,
+) {
   live loose_ends = unexplained(log, sketch)
 
   // The panel takes the focus if the line that had it goes.
@@ -22,36 +29,56 @@ pub view CasePanel(log: [Entry], sketch: Diagram, on.look_up: Factor) {
     <div class="lists">
       <section class="arrows">
         <h3>"Your arrows" " " <small>"What did forcing each cause do?"</small></h3>
-        <Lines log={log} sketch={sketch} pairs={sketch.arrows} on.look_up={on.look_up(value)}>
-          "You haven't drawn any arrows."
-        </Lines>
+        if sketch.arrows.is_empty() { <p class="muted">"You haven't drawn any arrows."</p> }
+        <ul>
+          for arrow in sketch.arrows key ends(arrow) {
+            <li>
+              <Line log={log} sketch={sketch} pair={arrow} on.look_up={on.look_up(value)}/>
+              <button
+                class="small turn"
+                aria-label="Turn round {describe_arrow(arrow)}"
+                on.click={on.turn(arrow)}
+              >
+                "Turn round"
+              </button>
+            </li>
+          }
+        </ul>
       </section>
       <section class="loose-ends">
         <h3>
           "Loose ends" " "
           <small>"What did your trials find that your arrows don't explain?"</small>
         </h3>
-        <Lines log={log} sketch={sketch} pairs={@loose_ends} on.look_up={on.look_up(value)}>
-          "There are no loose ends."
-        </Lines>
+        if @loose_ends.is_empty() { <p class="muted">"There are no loose ends."</p> }
+        <ul>
+          for pair in @loose_ends key describe_arrow(pair) {
+            <li><Line log={log} sketch={sketch} pair={pair} on.look_up={on.look_up(value)}/></li>
+          }
+        </ul>
       </section>
     </div>
+    <p class="report" class.refused={notice is :not_turned(_, _)} role="status">{report(notice)}</p>
   </section>
 }
 
-// `children` stands in for an empty list.
-view Lines(log: [Entry], sketch: Diagram, pairs: [Arrow], on.look_up: Factor, children: view()) {
-  if pairs.is_empty() { <p class="muted">children()</p> }
-  <ul>
-    for pair in pairs key describe_arrow(pair) {
-      <li>
-        <button class="plain" on.click={on.look_up(pair.from)}>
-          <Finding log={log} pair={pair} remark={remark(pair, sketch)}/>
-          <Icon name={icons.table_2} class="muted"/>
-        </button>
-      </li>
-    }
-  </ul>
+// This is the same whichever way the arrow points, so a line that's turned keeps the focus. No two
+// arrows share it, as they would make a loop.
+fn ends(arrow: Arrow) -> Text { [arrow.from.name, arrow.to.name].sorted().join(" ") }
+
+view Line(log: [Entry], sketch: Diagram, pair: Arrow, on.look_up: Factor) {
+  <button class="plain line" on.click={on.look_up(pair.from)}>
+    <Finding log={log} pair={pair} remark={remark(pair, sketch)}/>
+    <Icon name={icons.table_2} class="muted"/>
+  </button>
+}
+
+fn report(notice: Notice) -> Text {
+  match notice {
+    :turned(arrow) => "Turned {describe_arrow(arrow)} round."
+    :not_turned(arrow, reason) => "Couldn't turn {describe_arrow(arrow)} round. {reason}"
+    :how_to_draw | :drew(_) | :rubbed_out(_) | :refused(_) => ""
+  }
 }
 
 // Only one of the player's arrows can have a detour, and only a loose end can run against them.

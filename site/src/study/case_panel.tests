@@ -4,7 +4,7 @@ import ../rules/factor { Factor }
 
 with test_tabs
 
-fn arrows(tab: BrowserTab) -> List<Text> { tab.texts(css(".case .arrows li")) }
+fn arrows(tab: BrowserTab) -> List<Text> { tab.texts(css(".case .arrows .line")) }
 
 fn loose_ends(tab: BrowserTab) -> List<Text> { tab.texts(css(".case .loose-ends li")) }
 
@@ -147,7 +147,7 @@ test "on each day that a week plays, both lists agree with the forced table" {
   }
 }
 
-fn line(pair: Str) -> Text { css(".case button", showing: pair) }
+fn line(pair: Str) -> Text { css(".case .line", showing: pair) }
 
 fn expect_tables_of(tab: BrowserTab, suspect: Factor) {
   expect tab.texts(css("[role=tab][aria-selected=true]")) == [suspect.label]
@@ -169,7 +169,7 @@ test "pressing a line shows its cause's tables with all days counted, by pointer
   expect_tables_of(tab, :worms)
   expect tab.is_focused(role(:region, "Forced days, worms"))
 
-  tab.press_in(css(".case .arrows button"), "space")
+  tab.press_in(css(".case .arrows .line"), "space")
   expect_tables_of(tab, :van)
 }
 

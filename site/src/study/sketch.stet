@@ -3,20 +3,18 @@ import ../game
 import ../parts/board { ArrowBetween, Board, Shaft }
 import ../parts/factor_icon { FactorName }
 import ../parts/geometry { Point, board_height, board_width, centre, factor_at, rim }
-import ../rules/diagram { Arrow, Diagram, Refusal }
+import ../rules/diagram { Arrow, Diagram }
 import ../rules/factor { Factor }
-import ../words { describe_arrow, describe_chain, list_factors }
+import ../words { describe_arrow, list_factors }
+import ./notice { Notice, explain }
 
 // A press only becomes a drag once it has left the factor that it began on.
 data Press { pointer: Int, from: Factor, dragged_to: Point? = none }
 
-type Notice = how_to_draw | drew(Factor) | rubbed_out(Arrow) | refused(Text)
-
 // `children` goes at the foot of the panel.
-pub view Sketch(children: view()) {
+pub view Sketch(edit notice: Notice, children: view()) {
   var press: Press? = none
   var picked: Factor? = none
-  var notice = Notice.how_to_draw
 
   live sketch = game.inquiry.sketch
 
@@ -134,20 +132,12 @@ fn advice(notice: Notice, picked: Factor?, sketch: Diagram) -> Text {
   }
 
   match notice {
-    :how_to_draw => "Drag from a cause to what it directly makes more or less likely. Or pick one, then the other."
+    :how_to_draw | :turned(_) | :not_turned(_, _) => "Drag from a cause to what it directly makes more or less likely. Or pick one, then the other."
     :drew(cause) => {
       downstream = Factor.all.filter(effect => sketch.leads_to(cause, effect))
       "If you're right, forcing the {cause.name} would reach {list_factors(downstream)}. Press an arrow to rub it out."
     }
     :rubbed_out(arrow) => "Rubbed out {describe_arrow(arrow)}."
     :refused(reason) => reason
-  }
-}
-
-fn explain(refusal: Refusal, arrow: Arrow) -> Text {
-  match refusal {
-    :already_drawn => "You already have {describe_arrow(arrow)}."
-    :makes_loop(around) =>
-      "Causes never form a loop, and that would make one: {describe_chain(around)}."
   }
 }

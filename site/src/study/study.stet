@@ -1,5 +1,6 @@
 // The screen on which the player gathers evidence.
 import ../game
+import ../rules/diagram { Arrow, NotDrawn, Refusal }
 import ../rules/factor { Factor }
 import ../rules/season { Entry, Week, days_per_week }
 import ../scene/scene { Scene }
@@ -9,6 +10,7 @@ import ./case_panel { CasePanel }
 import ./foothold { Foothold }
 import ./log { Log }
 import ./memo { Memo }
+import ./notice { Notice, explain }
 import ./remedy_dialog { RemedyDialog }
 import ./sketch { Sketch }
 
@@ -22,6 +24,7 @@ pub view Study() {
   var days_to_come = 0
   var is_choosing = false
   var question = Question { suspect: :van }
+  var notice = Notice.how_to_draw
 
   live log = game.log[..game.log.size - @days_to_come].list()
   live date = min(@picked_date else @log.size, @log.size - 1)
@@ -43,6 +46,18 @@ pub view Study() {
     go_to_tables()
   }
 
+  fn turn_round(arrow: Arrow) {
+    @notice = :turned(arrow)
+    game.turn_round(arrow) catch failure {
+      reason = match failure {
+        Refusal(refusal) => explain(refusal, arrow.reversed())
+        NotDrawn(_) => "Another tab has changed it."
+      }
+
+      @notice = :not_turned(arrow, reason)
+    }
+  }
+
   <div class="study">
     <Picture date={@date} entry={@log[@date]}/>
     <Memo airfield={game.airfield}/>
@@ -53,10 +68,16 @@ pub view Study() {
       is_playing={play_week.running}
       on.buy={play_week(value)}
     />
-    <Sketch>
+    <Sketch notice={edit @notice}>
       <button class="primary" on.click={@is_choosing = true}>"Choose a remedy…"</button>
     </Sketch>
-    <CasePanel log={@log} sketch={game.inquiry.sketch} on.look_up={look_up(value)}/>
+    <CasePanel
+      log={@log}
+      sketch={game.inquiry.sketch}
+      notice={@notice}
+      on.look_up={look_up(value)}
+      on.turn={turn_round(value)}
+    />
     <Foothold contents="{@log.size} days, {game.inquiry.sketch.arrows.size} arrows"/>
     if @is_choosing {
       <RemedyDialog log={@log} on.close={@is_choosing = false}/>

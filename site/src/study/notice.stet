@@ -1,0 +1,21 @@
+// What the player last did to their arrows. The diagram tells of drawing and rubbing out, and the
+// case of turning. They share one notice, so that neither goes on saying what the other has undone.
+import ../rules/diagram { Arrow, Refusal }
+import ../rules/factor { Factor }
+import ../words { describe_arrow, describe_chain }
+
+pub type Notice =
+  | how_to_draw
+  | drew(Factor)
+  | rubbed_out(Arrow)
+  | refused(Text)
+  | turned(Arrow)
+  | not_turned(Arrow, reason: Text)
+
+pub fn explain(refusal: Refusal, arrow: Arrow) -> Text {
+  match refusal {
+    :already_drawn => "You already have {describe_arrow(arrow)}."
+    :makes_loop(around) =>
+      "Causes never form a loop, and that would make one: {describe_chain(around)}."
+  }
+}

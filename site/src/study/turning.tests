@@ -1,0 +1,152 @@
+// The case's "Turn round" buttons.
+import test_tabs { BrowserTab, css, open_blank_tab, open_tab, role, wait }
+import ../helpers { choose_remedy, draw_arrow, has_arrow, marked_days, purse, run_trials }
+
+with test_tabs
+
+fn arrows(tab: BrowserTab) -> List<Text> { tab.texts(css(".case .arrows .line")) }
+
+fn loose_ends(tab: BrowserTab) -> List<Text> { tab.texts(css(".case .loose-ends li")) }
+
+fn report(tab: BrowserTab) -> Text { tab.texts(css(".case [role=status]")).join("") }
+
+const worms_to_gulls = "Worms → Gulls Shown more, 7 of 7 on, 0 of 7 off"
+const worms_to_van = "Worms → Van Hinted more, 4 of 7 on, 0 of 7 off"
+const gulls_to_van = "Gulls → Van Shown more, 7 of 7 on, 1 of 7 off"
+
+test "a turned arrow keeps its place, costs nothing, and is the same after a reload and in other tabs" {
+  (tab, other) = (open_tab("/"), open_tab("/"))
+  run_trials(tab, :worms)
+  run_trials(tab, :gulls)
+  draw_arrow(tab, :van, :gulls)
+  draw_arrow(tab, :worms, :gulls)
+  expect tab.texts(css(".loose-ends b")) == ["Gulls → Van", "Worms → Van"]
+  expect tab.texts(css(".arrows .turn")) == ["Turn round", "Turn round"]
+  expect tab.count(css(".loose-ends .turn")) == 0 and report(tab) == ""
+  days = marked_days(tab)
+
+  tab.click("Turn round Van → Gulls")
+  expect arrows(tab) == [gulls_to_van, worms_to_gulls] and loose_ends(tab) == []
+  expect has_arrow(tab, :gulls, :van) and not has_arrow(tab, :van, :gulls)
+  expect report(tab) == "Turned Van → Gulls round."
+  expect purse(tab) == ["£1,500", "14"] and marked_days(tab) == days
+
+  tab.reload()
+  for open in [tab, other, open_tab("/")] { expect arrows(open) == [gulls_to_van, worms_to_gulls] }
+}
+
+fn expect_van_tables_for_rain(tab: BrowserTab) {
+  expect tab.texts(css("[role=tab][aria-selected=true]")) == ["Van"]
+  expect tab.value("Count") == "Rain"
+}
+
+test "the keyboard turns an arrow there and back, and the focus and the tables stay as they were" {
+  tab = open_tab("/")
+  run_trials(tab, :worms)
+  run_trials(tab, :gulls)
+  draw_arrow(tab, :worms, :gulls)
+  draw_arrow(tab, :gulls, :van)
+  tab.click(role(:tab, "Van"))
+  tab.type("Count", "only days with rain")
+
+  tab.press_in("Turn round Worms → Gulls", "enter")
+  expect arrows(tab) == ["Gulls → Worms Not shown 4 of 7 on, 2 of 7 off", gulls_to_van]
+  expect loose_ends(tab)
+    == ["{worms_to_gulls} Your diagram has it the other way round: Gulls → Worms.", worms_to_van]
+  expect tab.is_focused("Turn round Gulls → Worms")
+  expect_van_tables_for_rain(tab)
+
+  tab.press("enter")
+  expect arrows(tab) == [worms_to_gulls, gulls_to_van] and loose_ends(tab) == []
+  expect report(tab) == "Turned Gulls → Worms round." and tab.is_focused("Turn round Worms → Gulls")
+  expect_van_tables_for_rain(tab)
+}
+
+test "the ending marks a turned arrow as it now points, in its place" {
+  tab = open_tab("/")
+  draw_arrow(tab, :rain, :worms)
+  draw_arrow(tab, :mowing, :worms)
+  draw_arrow(tab, :van, :gulls)
+  draw_arrow(tab, :worms, :gulls)
+  draw_arrow(tab, :rain, :boats)
+  tab.click("Turn round Van → Gulls")
+  choose_remedy(tab, "Sweep up the worms")
+  tab.click("Skip to the end")
+  expect tab.texts(css(".medals .won"))
+    == ["Won: Beat the manager", "Won: Found the best remedy", "Won: Drew the true diagram"]
+  expect tab.texts(css(".marked li")) == [
+    "Rain → Worms Right.",
+    "Mowing → Worms Right.",
+    "Gulls → Van Right.",
+    "Worms → Gulls Right.",
+    "Rain → Boats Right.",
+  ]
+}
+
+test "a turn that would make a loop is refused, until the longer way round is broken" {
+  tab = open_tab("/")
+  draw_arrow(tab, :worms, :van)
+  draw_arrow(tab, :worms, :gulls)
+  draw_arrow(tab, :gulls, :van)
+  drawn = arrows(tab)
+  expect drawn[0].ends_with("It may not be direct, as you also have Worms → Gulls → Van.")
+  for _ in 0..2 {
+    tab.press_in("Turn round Worms → Van", "space")
+    expect report(tab)
+      == "Couldn't turn Worms → Van round. "
+        + "Causes never form a loop, and that would make one: Van → Worms → Gulls → Van."
+    expect arrows(tab) == drawn and tab.is_focused("Turn round Worms → Van")
+  }
+
+  tab.click("Turn round Gulls → Van")
+  tab.click("Turn round Worms → Van")
+  expect arrows(tab) == [
+    "Van → Worms Untested",
+    "Worms → Gulls Untested",
+    "Van → Gulls Untested It may not be direct, as you also have Van → Worms → Gulls.",
+  ]
+}
+
+test "neither the diagram nor the case goes on saying what the other has undone" {
+  tab = open_tab("/")
+  hint = css(".sketch [role=status]")
+  at_first = tab.texts(hint)
+  for _ in 0..2 { draw_arrow(tab, :van, :gulls) }
+  expect tab.texts(hint) == ["You already have Van → Gulls."]
+  tab.click("Turn round Van → Gulls")
+  expect tab.texts(hint) == at_first and report(tab) == "Turned Van → Gulls round."
+  tab.click("Rub out Gulls → Van")
+  expect arrows(tab) == [] and report(tab) == ""
+}
+
+test "a tab that hasn't yet heard of another's change turns only what's really there" {
+  (elsewhere, left, reason) = each(
+    ("", "", "Another tab has changed it."),
+    (`{"from":"gulls","to":"van"}`, "Gulls → Van", "Another tab has changed it."),
+    (
+      `{"from":"van","to":"gulls"},{"from":"van","to":"rain"},{"from":"rain","to":"gulls"}`,
+      "Van → Gulls, Van → Rain, Rain → Gulls",
+      "Causes never form a loop, and that would make one: Gulls → Van → Rain → Gulls.",
+    ),
+  )
+
+  tab = open_tab("/")
+  draw_arrow(tab, :van, :gulls)
+  save = `{"inquiries":[[1,{"bought":[],"sketch":[` + elsewhere + `]}]]}`
+  tab.store(:local, "gulls", save, is_heard: false)
+  tab.click("Turn round Van → Gulls")
+  expect report(tab) == "Couldn't turn Van → Gulls round. {reason}"
+  tab.reload()
+  expect tab.texts(css(".case .arrows b")).join(", ") == left
+}
+
+test "a tap turns an arrow, and a double click turns it there and back" {
+  tab = open_blank_tab()
+  tab.add_touch_screen()
+  tab.visit("/")
+  draw_arrow(tab, :van, :gulls)
+  tab.tap("Turn round Van → Gulls")
+  expect arrows(tab) == ["Gulls → Van Untested"]
+  tab.double_click("Turn round Gulls → Van")
+  expect arrows(tab) == ["Gulls → Van Untested"] and report(tab) == "Turned Van → Gulls round."
+}
