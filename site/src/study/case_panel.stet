@@ -6,7 +6,7 @@ import ../rules/diagram { Arrow, Diagram }
 import ../rules/factor { Factor }
 import ../rules/season { Entry }
 import ../words { describe_arrow, describe_chain }
-import ./notice { Notice }
+import ./notice { Notice, report }
 
 // `log` has the days shown so far. This file can't see the airfield, and so gives nothing away.
 pub view CasePanel(
@@ -71,14 +71,6 @@ view Line(log: [Entry], sketch: Diagram, pair: Arrow, on.look_up: Factor) {
     <Finding log={log} pair={pair} remark={remark(pair, sketch)}/>
     <Icon name={icons.table_2} class="muted"/>
   </button>
-}
-
-fn report(notice: Notice) -> Text {
-  match notice {
-    :turned(arrow) => "Turned {describe_arrow(arrow)} round."
-    :not_turned(arrow, reason) => "Couldn't turn {describe_arrow(arrow)} round. {reason}"
-    :how_to_draw | :drew(_) | :rubbed_out(_) | :refused(_) => ""
-  }
 }
 
 // Only one of the player's arrows can have a detour, and only a loose end can run against them.

@@ -223,6 +223,10 @@ test "lines that come and go move neither the diagram nor the buying buttons" {
   drawn = [(Factor.worms, Factor.gulls), (Factor.gulls, Factor.van), (Factor.worms, Factor.van)]
   for (from, to) in drawn { expect_no_move(tab, () => draw_arrow(other, from, to)) }
 
+  for arrow in ["Worms → Gulls", "Gulls → Worms"] {
+    expect_no_move(tab, () => other.click("Turn round {arrow}"))
+  }
+
   for (from, to) in drawn {
     expect_no_move(tab, () => other.press_in("Rub out {from.label} → {to.label}", "enter"))
   }

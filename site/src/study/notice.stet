@@ -19,3 +19,12 @@ pub fn explain(refusal: Refusal, arrow: Arrow) -> Text {
       "Causes never form a loop, and that would make one: {describe_chain(around)}."
   }
 }
+
+// What the case says, which is nothing unless the last thing done was a turn.
+pub fn report(notice: Notice) -> Text {
+  match notice {
+    :turned(arrow) => "Turned {describe_arrow(arrow)} round."
+    :not_turned(arrow, reason) => "Couldn't turn {describe_arrow(arrow)} round. {reason}"
+    :how_to_draw | :drew(_) | :rubbed_out(_) | :refused(_) => ""
+  }
+}

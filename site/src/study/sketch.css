@@ -14,3 +14,8 @@
 
 p { margin: 0; min-height: 2.6em; color: var(--muted-foreground); font-size: 0.82rem; line-height: 1.3; text-align: center }
 p.refused { color: var(--wrong); font-weight: 600 }
+
+/* On a phone a hint can take three lines, and the case below mustn't move when a turn replaces it. */
+@media (width < 28rem) {
+  p { min-height: 4em }
+}

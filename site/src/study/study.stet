@@ -4,13 +4,13 @@ import ../rules/diagram { Arrow, NotDrawn, Refusal }
 import ../rules/factor { Factor }
 import ../rules/season { Entry, Week, days_per_week }
 import ../scene/scene { Scene }
-import ../words { describe_date, on_or_off }
+import ../words { describe_arrow, describe_date, on_or_off }
 import ./bench { Bench, Question, go_to_tables }
 import ./case_panel { CasePanel }
 import ./foothold { Foothold }
 import ./log { Log }
 import ./memo { Memo }
-import ./notice { Notice, explain }
+import ./notice { Notice, explain, report }
 import ./remedy_dialog { RemedyDialog }
 import ./sketch { Sketch }
 
@@ -28,6 +28,7 @@ pub view Study() {
 
   live log = game.log[..game.log.size - @days_to_come].list()
   live date = min(@picked_date else @log.size, @log.size - 1)
+  live drawn = game.inquiry.sketch.arrows.map(describe_arrow).join(", ")
 
   action play_week(week: Week) {
     skip if running
@@ -78,7 +79,7 @@ pub view Study() {
       on.look_up={look_up(value)}
       on.turn={turn_round(value)}
     />
-    <Foothold contents="{@log.size} days, {game.inquiry.sketch.arrows.size} arrows"/>
+    <Foothold contents="{@log.size} days, {@drawn}, {report(@notice)}"/>
     if @is_choosing {
       <RemedyDialog log={@log} on.close={@is_choosing = false}/>
     }

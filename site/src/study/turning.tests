@@ -1,6 +1,7 @@
 // The case's "Turn round" buttons.
-import test_tabs { BrowserTab, css, open_blank_tab, open_tab, role, wait }
+import test_tabs { BoundingBox, BrowserTab, css, open_blank_tab, open_tab, role, wait }
 import ../helpers { choose_remedy, draw_arrow, has_arrow, marked_days, purse, run_trials }
+import ../rules/factor { Factor }
 
 with test_tabs
 
@@ -149,4 +150,76 @@ test "a tap turns an arrow, and a double click turns it there and back" {
   expect arrows(tab) == ["Gulls → Van Untested"]
   tab.double_click("Turn round Gulls → Van")
   expect arrows(tab) == ["Gulls → Van Untested"] and report(tab) == "Turned Van → Gulls round."
+}
+
+// Presses the button where it is, without scrolling to it as a click would.
+fn expect_turn_in_view(tab: BrowserTab, button: Str, window_height: Int) {
+  tab.focus(button)
+  wait(1s)
+  still = css(".board, .case h2")
+  before = tab.bounding_boxes(still)
+  tab.press("enter")
+  wait(100ms)
+  expect tab.bounding_boxes(still) == before
+
+  (said, masthead) = (tab.bounding_box(css(".report")), tab.bounding_box(css(".masthead")))
+  expect said.y >= bottom(masthead) and bottom(said) <= F64(window_height)
+  expect not tab.bounding_boxes(css(".turn")).any(other => other.overlaps(said))
+}
+
+fn bottom(place: BoundingBox) -> F64 { place.y + place.height }
+
+test "on a phone, an arrow is turned while a week plays, and the page says so without scrolling" {
+  tab = open_tab("/")
+  tab.resize(360, 740)
+  draw_arrow(tab, :van, :gulls)
+  tab.click("Watch a week, £20")
+  expect_turn_in_view(tab, "Turn round Van → Gulls", 740)
+  expect arrows(tab) == ["Gulls → Van Untested"] and report(tab) == "Turned Van → Gulls round."
+  expect tab.is_disabled("Watch a week, £20")
+
+  wait(3s)
+  expect tab.texts(css("figcaption b")) == ["Week 9, Sunday"] and purse(tab) == ["£2,380", "17"]
+  expect arrows(tab) == ["Gulls → Van Untested"]
+}
+
+// The first arrow would make the longest loop, and the last leaves the longest hint by the diagram.
+test "what the case says is in view, even when the button is at the very foot of the window" {
+  set_time_limit(2m)
+  (width, height) = each((320, 480), (360, 740), (740, 360), (1280, 800))
+  tab = open_tab("/")
+  tab.resize(width, height)
+  draw_arrow(tab, :rain, :gulls)
+  for place in reverse 1..6 { draw_arrow(tab, Factor.all[place - 1], Factor.all[place]) }
+
+  for (arrow, start) in [("Rain → Gulls", "Couldn't turn"), ("Van → Gulls", "Turned")] {
+    button = "Turn round {arrow}"
+    tab.focus(button)
+    tab.scroll_by(button, 0, bottom(tab.bounding_box(button)) - F64(height) + 2.0)
+    wait(1s)
+    expect bottom(tab.bounding_box(button)) > F64(height) - 4.0
+    expect_turn_in_view(tab, button, height)
+    expect report(tab).starts_with("{start} {arrow} round.")
+  }
+
+  // The words don't hide a line that the keyboard goes on to.
+  for _ in 0..8 {
+    tab.press("tab")
+    expect not tab.bounding_box(css(":focus")).overlaps(tab.bounding_box(css(".report")))
+  }
+}
+
+test "a turn that shortens the case at the foot of the page doesn't scroll it" {
+  set_time_limit(2m)
+  (width, height) = each((360, 740), (1280, 800))
+  tab = open_tab("/")
+  tab.resize(width, height)
+  run_trials(tab, :worms)
+  draw_arrow(tab, :gulls, :worms)
+  draw_arrow(tab, :gulls, :van)
+  for (arrow, left) in [("Gulls → Worms", 0), ("Worms → Gulls", 2), ("Gulls → Worms", 0)] {
+    tab.scroll_by(css(".case"), 0, 3000)
+    expect_turn_in_view(tab, "Turn round {arrow}", height)
+    expect loose_ends(tab).size == left
+  }
 }
