@@ -1,9 +1,8 @@
 // The player's trials, held against the truth.
-import ../parts/finding { Figures, Finding, StandingBadge }
+import ../parts/finding { Finding, RemedyFinding }
 import ../rules/case { unexplained }
 import ../rules/diagram { Arrow, Diagram }
 import ../rules/season { Entry, Remedy }
-import ../rules/standing { pair_behind, remedy_standing }
 import ../words { describe_arrow, measure_for }
 
 pub view Trials(log: [Entry], truth: Diagram, remedy: Remedy) {
@@ -14,9 +13,7 @@ pub view Trials(log: [Entry], truth: Diagram, remedy: Remedy) {
     <p class="chosen">
       <span>"Your remedy: " <b>{measure_for(remedy)}</b></span>
       " "
-      <StandingBadge kind={remedy_standing(log, remedy)}/>
-      " "
-      <Figures log={log} pair={pair_behind(remedy)}/>
+      <RemedyFinding log={log} remedy={remedy}/>
     </p>
     <div class="lists">
       <section class="true-arrows">

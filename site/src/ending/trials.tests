@@ -1,5 +1,5 @@
 import test_tabs { BrowserTab, css, open_tab }
-import ../helpers { choose_remedy, draw_arrow, open_airfield, run_trials, watch_week }
+import ../helpers { choose_remedy, draw_arrow, open_airfield, run_trial, run_trials, watch_week }
 
 with test_tabs
 
@@ -40,8 +40,19 @@ test "an effect that's real but not direct isn't a fluke" {
     == ["Won: Beat the manager", "Won: Found the best remedy", "Won: Backed it with trials"]
 }
 
+test "the remedy has its own side first, and the pair behind it has on before off" {
+  tab = open_tab("/")
+  run_trials(tab, :worms)
+  run_trial(tab, :worms, false)
+  finish(tab, "Sweep up the worms")
+  expect chosen(tab)
+    == "Your remedy: Sweep up the worms Shown gulls on 1 of 14 days this way, 7 of 7 the other way"
+  expect true_arrows(tab)[2] == "Worms → Gulls Shown more, 7 of 7 on, 1 of 14 off"
+}
+
 fn expect_ending_after_mowing_and_worms(tab: BrowserTab) {
-  expect chosen(tab) == "Your remedy: Sweep up the worms Shown more, 7 of 7 on, 1 of 7 off"
+  expect chosen(tab)
+    == "Your remedy: Sweep up the worms Shown gulls on 1 of 7 days this way, 7 of 7 the other way"
   expect true_arrows(tab) == [
     "Rain → Worms Untested",
     "Mowing → Worms Not shown 6 of 7 on, 5 of 7 off",
@@ -81,7 +92,8 @@ test "the flukes are named, whatever the player drew" {
   run_trials(tab, :van)
   draw_arrow(tab, :van, :gulls)
   finish(tab, "Ban the van")
-  expect chosen(tab) == "Your remedy: Ban the van Shown more, 6 of 7 on, 0 of 7 off"
+  expect chosen(tab)
+    == "Your remedy: Ban the van Shown gulls on 0 of 7 days this way, 6 of 7 the other way"
   expect tab.texts(css(".flukes li")) == [
     "Van → Gulls Shown more, 6 of 7 on, 0 of 7 off",
     "Van → Rain Hinted more, 5 of 7 on, 1 of 7 off",
@@ -94,5 +106,6 @@ test "a remedy that the trials were against can be chosen, and the ending says s
   tab = open_airfield(3)
   run_trials(tab, :van)
   finish(tab, "Ban the van")
-  expect chosen(tab) == "Your remedy: Ban the van Against less, 0 of 7 on, 5 of 7 off"
+  expect chosen(tab)
+    == "Your remedy: Ban the van Against gulls on 5 of 7 days this way, 0 of 7 the other way"
 }

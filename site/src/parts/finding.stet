@@ -1,7 +1,7 @@
 // What the trials found, in the words that the case, the remedies and the ending share.
 import ../rules/diagram { Arrow }
-import ../rules/season { Entry }
-import ../rules/standing { Standing, standing, trial_row }
+import ../rules/season { Entry, Remedy }
+import ../rules/standing { Standing, remedy_sides, remedy_standing, standing, trial_row }
 import ../rules/tally { Comparison }
 import ../words { describe_arrow }
 
@@ -17,12 +17,25 @@ pub view Finding(log: [Entry], pair: Arrow, remark: Text? = none) {
   </span>
 }
 
-pub view StandingBadge(kind: Standing) {
+// What follows a remedy's name. It has no "more" or "less", which would be about the factor.
+pub view RemedyFinding(log: [Entry], remedy: Remedy) {
+  <StandingBadge kind={remedy_standing(log, remedy)}/>
+  " "
+  if remedy_sides(log, remedy) is some(sides) {
+    (own, other) = (sides.this_way, sides.other_way)
+    <small class="figures">
+      "gulls on {own.hits} of {own.days.with_noun("day", "days")} this way, "
+      "{other.hits} of {other.days} the other way"
+    </small>
+  }
+}
+
+view StandingBadge(kind: Standing) {
   <span class="badge standing {kind.name}">{kind.label}</span>
 }
 
 // Says how the pair's trials came out, or nothing if it's untested.
-pub view Figures(log: [Entry], pair: Arrow) {
+view Figures(log: [Entry], pair: Arrow) {
   if describe_trials(trial_row(log, pair)) is some(figures) {
     <small class="figures">{figures}</small>
   }

@@ -2,7 +2,7 @@
 import ./diagram { Arrow }
 import ./factor { Factor, Setting }
 import ./season { Entry, Remedy }
-import ./tally { Comparison, compare, is_larger_share, sources_are_kept_apart }
+import ./tally { Comparison, Count, compare, is_larger_share, sources_are_kept_apart }
 
 // Only a remedy can be `against`.
 pub table Standing | label: Str {
@@ -41,7 +41,21 @@ spec fn was_forced(log: [Entry], factor: Factor, is_on: Bool) -> Bool {
 }
 
 // The pair that a remedy relies on.
-pub fn pair_behind(remedy: Remedy) -> Arrow { Arrow { from: remedy.factor, to: :gulls } }
+fn pair_behind(remedy: Remedy) -> Arrow { Arrow { from: remedy.factor, to: :gulls } }
+
+// The days with gulls in a remedy's trials, with its factor forced its own way and the other.
+pub data Sides { this_way: Count, other_way: Count }
+
+// Returns none if the remedy is untested.
+pub fn remedy_sides(log: [Entry], remedy: Remedy) -> Sides? {
+  row = trial_row(log, pair_behind(remedy))
+  if row.verdict() == :nothing_to_compare { return none }
+  if remedy.is_on {
+    Sides { this_way: row.when_on, other_way: row.when_off }
+  } else {
+    Sides { this_way: row.when_off, other_way: row.when_on }
+  }
+}
 
 pub fn remedy_standing(log: [Entry], remedy: Remedy) -> Standing {
   spec plain = standing(log, Arrow { from: remedy.factor, to: :gulls })

@@ -2,11 +2,10 @@
 import widgets/dialog
 import ../game
 import ../parts/factor_icon { FactorIcon }
-import ../parts/finding { Figures, StandingBadge }
+import ../parts/finding { RemedyFinding }
 import ../rules/diagram { Diagram }
 import ../rules/outcome { remedies }
 import ../rules/season { Entry, Remedy }
-import ../rules/standing { pair_behind, remedy_standing }
 import ../words { describe_chain, measure_for, on_or_off }
 
 // `log` has the days shown so far, so that a week that's still playing isn't given away.
@@ -36,9 +35,7 @@ pub view RemedyDialog(log: [Entry], on.close) {
               {measure_for(remedy)} <small>"{remedy.factor.label} {on_or_off(remedy.is_on)}"</small>
             </span>
             <span id="remedy-trials-{index}" class="trials">
-              <StandingBadge kind={remedy_standing(log, remedy)}/>
-              " "
-              <Figures log={log} pair={pair_behind(remedy)}/>
+              <RemedyFinding log={log} remedy={remedy}/>
             </span>
           </label>
         }

@@ -24,9 +24,27 @@ test "trials back one side of a factor, and tell against the other" {
   run_trials(tab, :worms)
   tab.click("Choose a remedy…")
   expect tested_remedies(tab) == [
-    "Scatter worms: Against more, 7 of 7 on, 0 of 7 off",
-    "Sweep up the worms: Shown more, 7 of 7 on, 0 of 7 off",
+    "Scatter worms: Against gulls on 7 of 7 days this way, 0 of 7 the other way",
+    "Sweep up the worms: Shown gulls on 0 of 7 days this way, 7 of 7 the other way",
   ]
+}
+
+test "each remedy has the days of its own side first, where the sides differ in length" {
+  tab = open_tab("/")
+  run_trials(tab, :worms)
+  run_trial(tab, :worms, false)
+  tab.click("Choose a remedy…")
+  expect tested_remedies(tab) == [
+    "Scatter worms: Against gulls on 7 of 7 days this way, 1 of 14 the other way",
+    "Sweep up the worms: Shown gulls on 1 of 14 days this way, 7 of 7 the other way",
+  ]
+}
+
+test "a remedy has no counts until its factor has been forced both ways" {
+  tab = open_tab("/")
+  run_trial(tab, :worms, each(true, false))
+  tab.click("Choose a remedy…")
+  expect tab.texts(css(".remedies .trials")) == List.filled(8, "Untested")
 }
 
 test "where the gap is unclear, neither side is against" {
@@ -34,8 +52,8 @@ test "where the gap is unclear, neither side is against" {
   run_trials(tab, :mowing)
   tab.click("Choose a remedy…")
   expect tested_remedies(tab) == [
-    "Mow every day: Not shown 6 of 7 on, 5 of 7 off",
-    "Let the grass grow: Not shown 6 of 7 on, 5 of 7 off",
+    "Mow every day: Not shown gulls on 6 of 7 days this way, 5 of 7 the other way",
+    "Let the grass grow: Not shown gulls on 5 of 7 days this way, 6 of 7 the other way",
   ]
 }
 
@@ -44,8 +62,8 @@ test "where the van drives gulls away, it's the ban that's against" {
   run_trials(tab, :van)
   tab.click("Choose a remedy…")
   expect tested_remedies(tab) == [
-    "Book the van daily: Shown less, 0 of 7 on, 5 of 7 off",
-    "Ban the van: Against less, 0 of 7 on, 5 of 7 off",
+    "Book the van daily: Shown gulls on 0 of 7 days this way, 5 of 7 the other way",
+    "Ban the van: Against gulls on 5 of 7 days this way, 0 of 7 the other way",
   ]
 }
 
@@ -54,16 +72,16 @@ test "a fluke is shown like any other result, and more trials weaken it" {
   run_trials(tab, :van)
   tab.click("Choose a remedy…")
   expect tested_remedies(tab) == [
-    "Book the van daily: Against more, 6 of 7 on, 0 of 7 off",
-    "Ban the van: Shown more, 6 of 7 on, 0 of 7 off",
+    "Book the van daily: Against gulls on 6 of 7 days this way, 0 of 7 the other way",
+    "Ban the van: Shown gulls on 0 of 7 days this way, 6 of 7 the other way",
   ]
 
   tab.click("Keep looking")
   run_trials(tab, :van)
   tab.click("Choose a remedy…")
   expect tested_remedies(tab) == [
-    "Book the van daily: Against more, 7 of 14 on, 1 of 14 off",
-    "Ban the van: Hinted more, 7 of 14 on, 1 of 14 off",
+    "Book the van daily: Against gulls on 7 of 14 days this way, 1 of 14 the other way",
+    "Ban the van: Hinted gulls on 1 of 14 days this way, 7 of 14 the other way",
   ]
 }
 
@@ -72,7 +90,9 @@ test "while a week plays, the remedies go by the days shown so far" {
   run_trial(tab, :worms, true)
   tab.click("Force off, £250")
   tab.click("Choose a remedy…")
-  expect tested_remedies(tab)[1] == "Sweep up the worms: Not shown 7 of 7 on, 0 of 1 off"
+  expect tested_remedies(tab)[1]
+    == "Sweep up the worms: Not shown gulls on 0 of 1 day this way, 7 of 7 the other way"
   wait(3s)
-  expect tested_remedies(tab)[1] == "Sweep up the worms: Shown more, 7 of 7 on, 0 of 7 off"
+  expect tested_remedies(tab)[1]
+    == "Sweep up the worms: Shown gulls on 0 of 7 days this way, 7 of 7 the other way"
 }
