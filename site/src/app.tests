@@ -122,7 +122,7 @@ test "the longest case, its remedies and its ending fit the smallest phone" {
   expect not tab.overflows_horizontally(css("html, .case li, .finding"))
 
   tab.click("Choose a remedy…")
-  expect not tab.overflows_horizontally(css("dialog, dialog label"))
+  expect not tab.overflows_horizontally(css("dialog, dialog .choices, dialog label"))
   tab.click(role(:radio, "Let the grass grow"))
   tab.click("Replay the season")
   tab.click("Skip to the end")

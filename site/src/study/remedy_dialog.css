@@ -1,6 +1,11 @@
-.remedies { width: min(42rem, 100% - 1.5rem); max-width: none }
-form { gap: 0.8rem }
-h2 { font: 700 1.5rem var(--font-heading) }
+.remedies { display: flex; flex-direction: column; width: min(42rem, 100% - 1.5rem); max-width: none; padding: 0 }
+
+/* Only the choices scroll, so the buttons are always in view and never cover one. */
+form { display: flex; flex-direction: column; gap: 0; min-height: 0 }
+.choices { display: grid; grid-auto-rows: max-content; gap: 0.8rem; padding: 1.5rem 1.5rem 0.8rem; overflow-y: auto }
+footer { flex: none; margin: 0; padding: 0.8rem 1.5rem }
+
+h2 { margin: 0 0 -0.5rem; font: 700 1.5rem var(--font-heading) }
 p { color: var(--muted-foreground); font-size: 0.9rem }
 .prediction { min-height: 1.5em; color: var(--foreground) }
 fieldset { display: grid; grid-template-columns: 1fr 1fr; gap: 0.5rem; margin: 0; padding: 0; border: 0 }
@@ -20,10 +25,10 @@ label {
 }
 
 label:has(:checked) { border-color: var(--forced); background: var(--forced-wash) }
-input { flex: none; margin: 0 }
+input { flex: none; margin: 0; scroll-margin-block: 1rem 6rem }
 small { display: block; color: var(--muted-foreground) }
 .measure { flex: 1 }
-.trials { display: flex; flex-wrap: wrap; align-items: center; gap: 0.1rem 0.5rem; width: 100% }
+.trials { display: flex; align-items: center; gap: 0.5rem; width: 100%; text-wrap: balance }
 
 @media (width < 44rem) {
   fieldset { grid-template-columns: 1fr }

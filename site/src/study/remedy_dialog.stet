@@ -14,33 +14,37 @@ pub view RemedyDialog(log: [Entry], on.close) {
 
   <dialog.Dialog aria-label="Choose a remedy" class="remedies" on.close={on.close()}>
     <form on.submit={game.decide(@chosen else return)}>
-      <h2>"What should the manager do?"</h2>
-      <p>
-        "The whole season will be replayed with your remedy in force. That ends the inquiry, and your diagram is marked as it stands."
-        " Each badge says what your trials found about the gulls, and “Against” marks the side that had them more often."
-      </p>
-      <fieldset aria-label="Remedies">
-        for index, remedy in remedies key index {
-          <label>
-            <input
-              type="radio"
-              name="remedy"
-              aria-label={measure_for(remedy)}
-              aria-describedby="remedy-trials-{index}"
-              checked={@chosen == remedy}
-              on.change={@chosen = remedy}
-            />
-            <FactorIcon factor={remedy.factor}/>
-            <span class="measure">
-              {measure_for(remedy)} <small>"{remedy.factor.label} {on_or_off(remedy.is_on)}"</small>
-            </span>
-            <span id="remedy-trials-{index}" class="trials">
-              <RemedyFinding log={log} remedy={remedy}/>
-            </span>
-          </label>
-        }
-      </fieldset>
-      <p class="prediction" role="status">{prediction(@chosen, game.inquiry.sketch)}</p>
+      <div class="choices">
+        <h2>"What should the manager do?"</h2>
+        <p>
+          "The whole season will be replayed with your remedy in force. That ends the inquiry, and your diagram is marked as it stands."
+          " Each badge says what your trials found about the gulls, and “Against” marks the side that had them more often."
+        </p>
+        <fieldset aria-label="Remedies">
+          for index, remedy in remedies key index {
+            <label>
+              <input
+                type="radio"
+                name="remedy"
+                aria-label={measure_for(remedy)}
+                aria-describedby="remedy-trials-{index}"
+                checked={@chosen == remedy}
+                on.change={@chosen = remedy}
+              />
+              <FactorIcon factor={remedy.factor}/>
+              <span class="measure">
+                {measure_for(remedy)} <small>
+                  "{remedy.factor.label} {on_or_off(remedy.is_on)}"
+                </small>
+              </span>
+              <span id="remedy-trials-{index}" class="trials">
+                <RemedyFinding log={log} remedy={remedy}/>
+              </span>
+            </label>
+          }
+        </fieldset>
+        <p class="prediction" role="status">{prediction(@chosen, game.inquiry.sketch)}</p>
+      </div>
       <footer>
         <button type="button" on.click={on.close()}>"Keep looking"</button>
         <button class="primary" disabled={@chosen is none}>"Replay the season"</button>

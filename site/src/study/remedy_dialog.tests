@@ -1,4 +1,4 @@
-import test_tabs { BrowserTab, css, open_tab, wait }
+import test_tabs { BrowserTab, css, open_tab, role, wait }
 import ../helpers { open_airfield, run_trial, run_trials, watch_week }
 
 with test_tabs
@@ -95,4 +95,47 @@ test "while a week plays, the remedies go by the days shown so far" {
   wait(3s)
   expect tested_remedies(tab)[1]
     == "Sweep up the worms: Shown gulls on 0 of 7 days this way, 7 of 7 the other way"
+}
+
+fn expect_buttons_in_view(tab: BrowserTab, width: Int, height: Int) {
+  frame = tab.bounding_box(css(".remedies"))
+  expect frame.y >= 0.0 and frame.y + frame.height <= F64(height)
+  for button in ["Keep looking", "Replay the season"] {
+    place = tab.bounding_box(button)
+    expect place.y >= frame.y and place.y + place.height <= frame.y + frame.height
+    expect place.x >= 0.0 and place.x + place.width <= F64(width)
+  }
+}
+
+fn is_clear_of_buttons(tab: BrowserTab, target: Str) -> Bool {
+  (place, footer) = (tab.bounding_box(target), tab.bounding_box(css(".remedies footer")))
+  place.y >= tab.bounding_box(css(".remedies")).y and place.y + place.height <= footer.y
+}
+
+test "both buttons stay in view on a phone while the remedies scroll, and cover none of them" {
+  set_time_limit(2m)
+  (width, height) = each((360, 740), (320, 480), (740, 360))
+  tab = open_tab("/")
+  tab.resize(width, height)
+  run_trials(tab, :van)
+  tab.click("Choose a remedy…")
+  wait(1s)
+  last = css(".remedies label", showing: "Ban the van")
+  expect not is_clear_of_buttons(tab, last)
+  expect_buttons_in_view(tab, width, height)
+
+  tab.scroll_by(css(".remedies .choices"), 0, 2000)
+  wait(1s)
+  expect is_clear_of_buttons(tab, last)
+  expect_buttons_in_view(tab, width, height)
+
+  // The arrow keys go round all of the remedies.
+  tab.focus(role(:radio, "Ban the van"))
+  for remedy in remedies {
+    tab.press("down")
+    wait(100ms)
+    expect tab.is_checked(role(:radio, measure_for(remedy)))
+    expect is_clear_of_buttons(tab, css(".remedies label:has(:checked)"))
+    expect_buttons_in_view(tab, width, height)
+  }
 }
