@@ -17,6 +17,7 @@ type Move =
   | force(Setting)
   | connect(Factor, Factor)
   | rub_out_oldest
+  | turn(line: Size)
   | choose(Remedy)
   | travel(Place)
   | restart
@@ -63,6 +64,14 @@ fn study(tab: BrowserTab, edit notebook: Notebook, move: Move) {
     }
     :rub_out_oldest => if not notebook.arrows.is_empty() {
       tab.click("Rub out {describe_arrow(notebook.arrows.remove(0))}")
+    }
+    :turn(line) => if not notebook.arrows.is_empty() {
+      place = line % notebook.arrows.size
+      arrow = notebook.arrows[place]
+      tab.click("Turn round {describe_arrow(arrow)}")
+      if not reaches(notebook.arrows.filter(other => other != arrow), arrow.from, arrow.to) {
+        notebook.arrows[place] = Arrow { from: arrow.to, to: arrow.from }
+      }
     }
     :choose(remedy) => {
       choose_remedy(tab, measure_for(remedy))
@@ -141,7 +150,7 @@ fn play(moves: [Move]) {
 const nodes = [Factor.worms, Factor.van, Factor.gulls]
 
 fn any_move(edit dice: random.Rng) -> Move {
-  match dice.below(20) {
+  match dice.below(24) {
     0..=1 => :watch
     2..=5 => :force(settings[dice.below(settings.size)])
     6..=10 => :connect(nodes[dice.below(3)], nodes[dice.below(3)])
@@ -150,6 +159,7 @@ fn any_move(edit dice: random.Rng) -> Move {
     13..=14 => :travel(dice.between(1, 2))
     15 => :restart
     16 => :reload
+    17..=20 => :turn(dice.below(6))
     else => :change_tab
   }
 }
@@ -158,7 +168,15 @@ fn any_move(edit dice: random.Rng) -> Move {
 test "both tabs agree with a plain notebook, whatever is played in either" {
   set_time_limit(2m)
   var dice = random.new(each(1..=6))
-  play(List.filled_by(25, _ => any_move(edit dice)))
+  play(List.filled_by(30, _ => any_move(edit dice)))
+}
+
+test "both tabs agree with the notebook as they take turns to turn the sides of a triangle" {
+  set_time_limit(2m)
+  triangle: List<Move> = [:connect(:worms, :van), :connect(:worms, :gulls), :connect(:gulls, :van)]
+  var moves = [true, false].map(is_on => Move.force(Setting { factor: :gulls, is_on })) + triangle
+  for line in 0..9 { moves.extend([Move.turn(line), Move.change_tab]) }
+  play(moves + [Move.reload])
 }
 
 test "both tabs agree with the notebook as the money runs out" {
