@@ -183,15 +183,64 @@ pub fn Diagram.remove(edit self, arrow: Arrow) {
 
 // The arrow keeps its place among the others.
 pub fn Diagram.turn_round(edit self, arrow: Arrow) {
+  spec before = old self
+  spec wanted = with_turn(before.arrows, arrow)
+  claim fails == (not before.arrows.has(arrow) or has_loop(wanted))
+  claim if fails { identical(self, before) } else { @arrows == wanted }
+  claim never panics except ["deep recursion"]
+
+  // No arrow is added or lost, and no other is changed or moved.
+  claim @arrows.size == before.arrows.size
+  claim every place, other in before.arrows { other == arrow or @arrows[place] == other }
+
+  // The reason that the player reads is true.
+  claim if fails NotDrawn {} { not @arrows.has(arrow) }
+  claim if fails :makes_loop(around) { is_loop(wanted, around) }
+
   if not @arrows.has(arrow) { fail NotDrawn {} }
 
   // A turn is refused for the same loop as rubbing the arrow out and drawing it afresh.
   var redrawn = copy self
   redrawn.remove(arrow)
+  proof turning_is_redrawing(self, arrow, redrawn)
   redrawn.add(arrow.reversed())
 
   in_place = @arrows.map(other => if other == arrow { arrow.reversed() } else { other })
+  prove in_place == wanted
+  proof has_no_loop_among(redrawn, in_place)
+  prove has_no_repeats(in_place)
   self = Diagram.of(in_place) else panic("the order of the arrows can't make a loop")
+}
+
+pub spec fn with_turn(arrows: [Arrow], arrow: Arrow) -> [Arrow] {
+  arrows.map(other => if other == arrow { Arrow { from: arrow.to, to: arrow.from } } else { other })
+}
+
+proof fn turning_is_redrawing(diagram: Diagram, arrow: Arrow, rest: Diagram) {
+  require diagram.arrows.has(arrow)
+    and rest.arrows == diagram.arrows.filter(other => other != arrow)
+
+  spec back = Arrow { from: arrow.to, to: arrow.from }
+  claim not diagram.arrows.has(back)
+  claim every other: Arrow {
+    with_turn(diagram.arrows, arrow).has(other) == (rest.arrows + [back]).has(other)
+  }
+
+  claim every walk: List<Factor> {
+    if is_loop(rest.arrows + [back], walk) { is_loop(with_turn(diagram.arrows, arrow), walk) }
+  }
+}
+
+// A second press on the same line is never refused, and leaves the arrows as they first were.
+pub proof fn turning_twice_changes_nothing(first: Diagram, arrow: Arrow, second: Diagram) {
+  require first.arrows.has(arrow) and second.arrows == with_turn(first.arrows, arrow)
+
+  spec back = Arrow { from: arrow.to, to: arrow.from }
+  claim second.arrows.has(back) and not has_loop(with_turn(second.arrows, back))
+  claim with_turn(second.arrows, back) == first.arrows
+
+  prove with_turn(second.arrows, back) == first.arrows
+  has_no_loop_among(first, first.arrows)
 }
 
 // A diagram is saved as its arrows. Loading draws them again, and so refuses a loop.

@@ -1,6 +1,6 @@
 // All that the player has decided at one airfield: the weeks bought, the arrows and the remedy.
 import json { Json }
-import ./diagram { Arrow, Diagram }
+import ./diagram { Arrow, Diagram, has_loop, with_turn }
 import ./factor { Factor }
 import ./season {
   Entry, Remedy, Season, Week, days_per_week, is_day_of, opening_weeks, season_weeks,
@@ -137,6 +137,19 @@ pub fn Inquiry.rub_out(edit self, arrow: Arrow) {
 }
 
 pub fn Inquiry.turn_round(edit self, arrow: Arrow) {
+  spec before = old self
+  spec wanted = with_turn(before.sketch.arrows, arrow)
+  spec is_missing_or_loop = not before.sketch.arrows.has(arrow) or has_loop(wanted)
+  claim fails == (before.remedy is none and is_missing_or_loop)
+  claim if fails or before.remedy is not none {
+    identical(self, before)
+  } else {
+    @sketch.arrows == wanted
+  }
+
+  // The log and the money both go by the weeks that were bought.
+  claim @bought == before.bought and @remedy == before.remedy
+
   if @remedy is none { @sketch.turn_round(arrow) }
 }
 

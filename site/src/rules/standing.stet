@@ -48,6 +48,21 @@ pub data Sides { this_way: Count, other_way: Count }
 
 // Returns none if the remedy is untested.
 pub fn remedy_sides(log: [Entry], remedy: Remedy) -> Sides? {
+  spec opposite = Setting { factor: remedy.factor, is_on: not remedy.is_on }
+  claim (result is none) == (remedy_standing(log, remedy) == :untested)
+  claim if result is some(sides) {
+    counts_gulls(sides.this_way, log, remedy) and counts_gulls(sides.other_way, log, opposite)
+  }
+
+  // The counts never contradict the badge beside them.
+  claim if result is some(sides) {
+    match remedy_standing(log, remedy) {
+      :shown | :hinted => is_larger_share(sides.other_way, sides.this_way)
+      :against => is_larger_share(sides.this_way, sides.other_way)
+      :not_shown | :untested => true
+    }
+  }
+
   row = trial_row(log, pair_behind(remedy))
   if row.verdict() == :nothing_to_compare { return none }
   if remedy.is_on {
@@ -55,6 +70,11 @@ pub fn remedy_sides(log: [Entry], remedy: Remedy) -> Sides? {
   } else {
     Sides { this_way: row.when_off, other_way: row.when_on }
   }
+}
+
+spec fn counts_gulls(count: Count, log: [Entry], forced: Setting) -> Bool {
+  count.days == log.count(entry => entry.forced == forced)
+    and count.hits == log.count(entry => entry.forced == forced and entry.day.has(:gulls))
 }
 
 pub fn remedy_standing(log: [Entry], remedy: Remedy) -> Standing {
