@@ -44,7 +44,9 @@ The owner has settled these. A save holds only an airfield's number and your cho
 | Forcing a factor changes only that factor and what lies downstream | In any world and with any luck, a forced factor has the value that was forced, and whatever isn't downstream of it is as it would have been. A cause moves its effect's chance by just the points on its arrow. The log has the eight watched weeks and then those that you paid for. A trial forces just the days of its own week, and changes no earlier day. | The chance that a factor starts from, which is compared with a plain model |
 | Tables show exact day counts, and keep watched days apart from forced ones | A row's two columns count just the logged days with the suspect on and with it off, for the table and the filter that were asked for. No forced day changes a figure for watched days, or the other way round. Unfiltered, they add up to all the watched days, or to all the days of the suspect's trials. "More" and "Less" never point against the figures. | That the page asks for the right row and puts it in the right cells, the bars, how large a gap earns each word, and how often luck alone does |
 | A standing agrees with its forced table | A pair's standing goes by the word for its unfiltered forced row, and is Untested just until the cause has been forced both ways. No watched day changes a standing. A remedy is Against just when it should be, and is never Shown or Hinted unless its side had the smaller share of days with gulls. | The words and counts on each line, that they keep pace with the tables on each day of a week, and that "Count" changes none |
+| A remedy's counts are its own | They're just the days, and the days with gulls, on which its factor was forced its way and the other way. It has them just when it's tested, and they never point against its standing. | The words round them, and that each count goes in its place |
 | The case is complete, and gives nothing away | The loose ends, and the flukes, are just the Shown and Hinted pairs that the diagram has no chain for, each once and in order. A longer way round an arrow is found just when the other arrows have one, and follows them. | That the case is given your diagram and the days shown so far, and the flukes the true one. Also "the other way round", pressing a line, and that lines move nothing above them |
+| "Turn round" changes one arrow, and nothing else | The arrow is reversed in its place, and no other is added, lost, changed or moved. The weeks bought, which give the log and the money, stay as they were. Until a remedy is chosen, a turn is refused just when it would make a loop or the arrow isn't there, and then nothing changes. Turning it back is never refused, and gives the same arrows in the same order. | That each button turns its own line's arrow, what the case says and that it's in view, the focus, and that the page doesn't scroll |
 | Remedies are compared using identical weather and luck | Every replay uses the same rolls on the same day, and each factor that isn't forced goes by its own. No remedy changes any day's rain, or anything else that isn't downstream of it. The season left alone matches each day that you watched. The ranking has each remedy once, best first, with its replay's count of days with gulls. | The pictures and charts, and that the page shows the right replay's totals |
 | The ending tells the truth | The links that it reveals are the ones that made the days. An arrow is marked right just when it's in the true diagram, and otherwise by which of its ends, if either, leads to the other. Each star is won just when it should be: for fewer days with gulls than both a ban and doing nothing, for a remedy that no other beats, for exactly the true arrows, and for earning the first with a remedy that's Shown over all the weeks paid for. No fluke wins that star for a remedy that doesn't reach the gulls. | How the diagrams and stars are drawn, and most of the moral (see below) |
 | Your choices stay as you made them | You can't spend more than the budget. Buying, drawing, rubbing out and choosing a remedy each do just that, and nothing changes once a remedy is chosen. | The prices, saving, starting again, and play in two tabs, which is compared with a plain model |
@@ -53,7 +55,7 @@ The owner has settled these. A save holds only an airfield's number and your cho
 
 **The fairness of the puzzles** isn't proved. A made-up airfield is checked as it's made, and a test goes through all 999. It finds that the van looks guilty, that banning it doesn't help, and that some remedy at least halves the days with gulls. Another test wins the fourth star at all 999, by trials of the best remedy's factor that begin at once or after one watched week. That the budget is enough to show every link is tested only at the three written by hand.
 
-**Where the proofs stop.** They cover site/src/rules, and not the views or the saved state that call it. They're about calls that return, so in general they don't rule out a panic, though rubbing out an arrow is proved not to panic unless the stack runs out. That the dice are fair, that making up an airfield ends, and that working out the moral never panics, are only tested. A save is checked as it's loaded, and is refused if it has a loop, overspends or overruns the season.
+**Where the proofs stop.** They cover site/src/rules, and not the views or the saved state that call it. They're about calls that return, so in general they don't rule out a panic, though rubbing out or turning an arrow is proved not to panic unless the stack runs out. That the dice are fair, that making up an airfield ends, and that working out the moral never panics, are only tested. A save is checked as it's loaded, and is refused if it has a loop, overspends or overruns the season.
 
 ## Choices where the brief was silent
 
@@ -64,6 +66,8 @@ The owner has settled these. A save holds only an airfield's number and your cho
 - Your arrows don't say whether a cause raises or lowers its effect, and aren't marked on that.
 - Pressing a line moves the focus to the forced table. If the window is too short for both tables, that's the one left in view.
 - The case is below the diagram and the buying buttons. If a line goes while the foot of the page is in view, its room is left blank so that nothing slides.
+- What the case says of a turn is at the foot of the panel, or of the window if the panel runs past that. It stays until you next draw, rub out or turn an arrow in that tab. A turn also puts the hint under the diagram back to how to draw.
+- A turn can give a line above it a remark, or take one away, and the button then moves with its line.
 - The moral names the causes that the van and the gulls share, leaving out any that another accounts for. Where the gulls bring the van, it says so first, and names only causes that would bring the van without their help.
 - Starting an airfield again brings the same luck. Tabs share one game, including which airfield is open, and a fresh start clears the screen in all of them.
 
@@ -79,4 +83,4 @@ The owner has settled these. A save holds only an airfield's number and your cho
 
 A change to the links, the seeds or the way that airfields are made up, which includes `rough_verdict` in rules/tally.stet, also changes games that are under way. A test in rules/airfield.tests pins the name, the links and every day of all 999, and fails on such a change.
 
-The page uses Stet's look, icons, tabs and dialogs, and extra/data_table for its three tables. It leaves that for the case and the ending's findings, which are lists of sentences that wrap, and have no columns. It leaves toasts, because a refusal belongs beside the thing that was refused and shouldn't fade, and tooltips, because the hints have to be readable on a phone.
+The page uses Stet's look, icons, tabs and dialogs, and extra/data_table for its three tables. It leaves that for the case and the ending's findings, which are lists of sentences that wrap, and have no columns. It leaves toasts, because a refusal belongs beside the thing that was refused and shouldn't fade, and on a phone they would cover the "Turn round" buttons, and tooltips, because the hints have to be readable on a phone.
