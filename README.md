@@ -38,24 +38,33 @@ The owner has settled these. A save holds only an airfield's number and your cho
 
 ## The rules that it keeps
 
+The proofs cover the game's rules, in site/src/rules. **The page itself is only tested:** that it gives those rules the right diagram and days, shows their answers in the right words and places, and saves your game. The last column has what else isn't proved.
+
 | Rule | What's proved | What's only tested |
 |-|-|-|
-| Causes never form a loop | No chain of arrows comes back to its start, in the true diagram or in yours. An arrow, or a whole diagram, is refused just when it has a repeat or a loop. A refused loop, and any chain between two factors, follows real arrows. | The gestures, and the words that spell out a loop or a chain |
-| Forcing a factor changes only that factor and what lies downstream | In any world and with any luck, a forced factor has the value that was forced, and whatever isn't downstream of it is as it would have been. A cause moves its effect's chance by just the points on its arrow. The log has the eight watched weeks and then those that you paid for. A trial forces just the days of its own week, and changes no earlier day. | The chance that a factor starts from, which is compared with a plain model |
-| Tables show exact day counts, and keep watched days apart from forced ones | A row's two columns count just the logged days with the suspect on and with it off, for the table and the filter that were asked for. No forced day changes a figure for watched days, or the other way round. Unfiltered, they add up to all the watched days, or to all the days of the suspect's trials. "More" and "Less" never point against the figures. | That the page asks for the right row and puts it in the right cells, the bars, how large a gap earns each word, and how often luck alone does |
-| A standing agrees with its forced table | A pair's standing goes by the word for its unfiltered forced row, and is Untested just until the cause has been forced both ways. No watched day changes a standing. A remedy is Against just when it should be, and is never Shown or Hinted unless its side had the smaller share of days with gulls. | The words and counts on each line, that they keep pace with the tables on each day of a week, and that "Count" changes none |
-| A remedy's counts are its own | They're just the days, and the days with gulls, on which its factor was forced its way and the other way. It has them just when it's tested, and they never point against its standing. | The words round them, and that each count goes in its place |
-| The case is complete, and gives nothing away | The loose ends, and the flukes, are just the Shown and Hinted pairs that the diagram has no chain for, each once and in order. A longer way round an arrow is found just when the other arrows have one, and follows them. | That the case is given your diagram and the days shown so far, and the flukes the true one. Also "the other way round", pressing a line, and that lines move nothing above them |
-| "Turn round" changes one arrow, and nothing else | The arrow is reversed in its place, and no other is added, lost, changed or moved. The weeks bought, which give the log and the money, stay as they were. Until a remedy is chosen, a turn is refused just when it would make a loop or the arrow isn't there, and then nothing changes. Turning it back is never refused, and gives the same arrows in the same order. | That each button turns its own line's arrow, what the case says and that it's in view, the focus, and that the page doesn't scroll |
-| Remedies are compared using identical weather and luck | Every replay uses the same rolls on the same day, and each factor that isn't forced goes by its own. No remedy changes any day's rain, or anything else that isn't downstream of it. The season left alone matches each day that you watched. The ranking has each remedy once, best first, with its replay's count of days with gulls. | The pictures and charts, and that the page shows the right replay's totals |
-| The ending tells the truth | The links that it reveals are the ones that made the days. An arrow is marked right just when it's in the true diagram, and otherwise by which of its ends, if either, leads to the other. Each star is won just when it should be: for fewer days with gulls than both a ban and doing nothing, for a remedy that no other beats, for exactly the true arrows, and for earning the first with a remedy that's Shown over all the weeks paid for. No fluke wins that star for a remedy that doesn't reach the gulls. | How the diagrams and stars are drawn, and most of the moral (see below) |
-| Your choices stay as you made them | You can't spend more than the budget. Buying, drawing, rubbing out and choosing a remedy each do just that, and nothing changes once a remedy is chosen. | The prices, saving, starting again, and play in two tabs, which is compared with a plain model |
+| Causes never form a loop | No chain of arrows comes back to its start, in the true diagram or in yours. An arrow is refused just when it's a repeat or would close a loop. Any loop or chain that's spelled out follows real arrows. | |
+| Forcing a factor changes only that factor and what lies downstream | A forced factor has the value that was forced, and whatever isn't downstream of it is as it would have been. The log has the eight watched weeks and then those that you paid for. A trial forces only its own week, and changes no earlier day. Each cause adds a fixed amount to its effect's chance, or takes it away, though a total past 0% or 100% does no more. | The chance that a factor starts from, and that the dice are fair, which has just one spot check |
+| Tables show exact day counts, and keep watched days apart from forced ones | Each count is exact, with or without "Count". No forced day is counted as watched, or the other way round. With all days counted, the two columns add up to all the watched days, or to all the days of the suspect's trials. "More" and "Less" never point against the figures. | How large a gap earns each word, and how often luck alone does |
+| A standing agrees with its forced table | Pairs and remedies have the standings given under "Your case", and no watched day counts towards one. A remedy is never Shown or Hinted unless its side had the smaller share of days with gulls. | That standings keep pace as a week plays, and that "Count" changes none |
+| A remedy's counts are its own | They're the exact counts of days with gulls, with its factor forced its way and the other way. It has them just when it's tested, and they never point against its standing. | |
+| The case is complete, and gives nothing away | The loose ends are just the Shown and Hinted pairs that your diagram has no chain for, each once and in order. So are the flukes, for the true diagram. A longer way round an arrow is found just when your other arrows have one. | That nothing is given away, and the remark that your diagram has a pair "the other way round" |
+| "Turn round" changes one arrow, and nothing else | The arrow is reversed in its place. No other arrow, logged day or money changes. A turn is refused just when it would make a loop or the arrow has gone, and then nothing changes. Turning the same arrow back is never refused, and restores the list. | The focus, the message, and that the page doesn't scroll. A turn can move its button, so a second press on the same spot may miss, or turn another arrow (see REVIEWS.md). |
+| Remedies are compared using identical weather and luck | Every replay has the same luck on the same day. No remedy changes any day's rain, or anything else that isn't downstream of it. The season left alone matches each day that you watched. The ranking has each remedy once, best first, with its true count of days with gulls. | |
+| The ending tells the truth | The arrows that it reveals are the ones that made the days. Each of yours is rightly marked as right, indirect, backwards or unfounded. Each star is won just when it's earned: the first by fewer days with gulls than both a ban and doing nothing, the second by a remedy that no other beats, the third by exactly the true arrows, and the fourth by winning the first with a remedy that's Shown. No fluke wins the fourth for a remedy that doesn't reach the gulls. | Which true arrows are dashed or marked "Missed", and most of the moral (see below) |
+| Your choices stay as you made them | You can't spend more than an airfield's budget. Buying, drawing, rubbing out and choosing a remedy each change nothing else in that game, and nothing in it changes once a remedy is chosen. | The prices, starting again, keeping each airfield's game apart, and play in two tabs |
 
-**The moral** is the ending's sentence about the van. Its reason is checked against the season each time that it's worked out, and it's proved that no reason gets past that check wrongly. So "the gulls bring the van" means that holding them on gives more days with the van than holding them off, and a common cause moves the van and the gulls the same way, with the gulls' own links taken out if they bring the van. The rest is tested at all 999 airfields, against their exact odds: there's always a reason, its words are true, and taking away what it names stops the two from going together.
+**The moral** is the ending's sentence about the van. Its reason is checked against the season each time that it's worked out, and it's proved that a reason which passes means this:
 
-**The fairness of the puzzles** isn't proved. A made-up airfield is checked as it's made, and a test goes through all 999. It finds that the van looks guilty, that banning it doesn't help, and that some remedy at least halves the days with gulls. Another test wins the fourth star at all 999, by trials of the best remedy's factor that begin at once or after one watched week. That the budget is enough to show every link is tested only at the three written by hand.
+- "The gulls bring the van": forcing the gulls on gives more days with the van than forcing them off, and no chain leads from the van to the gulls.
+- "The van has no effect": no chain leads from the van to the gulls.
+- "The van drives gulls away": forcing the van on gives fewer days with gulls than forcing it off.
+- "Both depend on" something: it leads to both, and moves them the same way. Where the gulls bring the van, that's with the gulls' own arrows taken out.
 
-**Where the proofs stop.** They cover site/src/rules, and not the views or the saved state that call it. They're about calls that return, so in general they don't rule out a panic, though rubbing out or turning an arrow is proved not to panic unless the stack runs out. That the dice are fair, that making up an airfield ends, and that working out the moral never panics, are only tested. A save is checked as it's loaded, and is refused if it has a loop, overspends or overruns the season.
+That there's always a reason, and that it's the whole reason, is only tested, against the exact odds at all 999 airfields.
+
+**The fairness of the puzzles** isn't proved. A made-up airfield is checked as it's made, and a test goes through all 999. It finds that the van looks guilty, that banning it doesn't help, and that some remedy at least halves the days with gulls. Another test wins the fourth star at all 999. That the budget is enough to show every link is tested only at the three written by hand.
+
+**Crashes and hangs** aren't ruled out by the proofs, except that rubbing out or turning an arrow can't crash unless the stack runs out. Making up an airfield and working out its moral are tested at all 999. A save is checked as it's loaded, and is refused if it has a loop, overspends or overruns the season.
 
 ## Choices where the brief was silent
 
