@@ -1,5 +1,5 @@
 // Steps and readings that the page tests share.
-import test_tabs { BrowserTab, css, open_tab, role, wait }
+import test_tabs { BrowserTab, css, open_blank_tab, open_tab, role, wait }
 import ./rules/factor { Factor }
 import ./rules/inquiry { trial_price }
 import ./words { on_or_off }
@@ -10,6 +10,17 @@ pub fn open_airfield(number: Int) -> BrowserTab {
   tab.reload()
   tab
 }
+
+pub fn open_phone(width: Int = 390, height: Int = 844) -> BrowserTab {
+  tab = open_blank_tab()
+  tab.add_touch_screen()
+  tab.resize(width, height)
+  tab.visit("/")
+  tab
+}
+
+// How far down the page the window is.
+pub fn scrolled(tab: BrowserTab) -> F64 { -tab.bounding_box(css("html")).y }
 
 // Returns the factors that the scene matched by `selector` is showing.
 pub fn pictured(tab: BrowserTab, selector: Str = ".scene") -> List<Factor> {
