@@ -22,6 +22,13 @@ pub fn open_phone(width: Int = 390, height: Int = 844) -> BrowserTab {
 // How far down the page the window is.
 pub fn scrolled(tab: BrowserTab) -> F64 { -tab.bounding_box(css("html")).y }
 
+// Puts a finger on a spot of the window, whatever is there, and slides it by so many pixels.
+pub fn slide_finger(tab: BrowserTab, x: F64, y: F64, right: F64, down: F64) {
+  on_page = y + scrolled(tab)
+  tab.finger_down(css("html"), x, on_page)
+  tab.finger_move(css("html"), x + right, on_page + down)
+}
+
 // Returns the factors that the scene matched by `selector` is showing.
 pub fn pictured(tab: BrowserTab, selector: Str = ".scene") -> List<Factor> {
   Factor.all.filter(factor => tab.is_visible(css("{selector} .actor.{factor.name}")))

@@ -1,6 +1,7 @@
 // Picking a day on "The log" and on "Both logs", and scrolling past them.
+import random
 import test_tabs { BrowserTab, css, wait }
-import ../helpers { choose_remedy, open_phone, scrolled }
+import ../helpers { choose_remedy, open_phone, scrolled, slide_finger }
 
 with test_tabs
 
@@ -13,11 +14,10 @@ fn across(tab: BrowserTab, date: Int) -> F64 {
   (F64(date) + 0.5) * tab.bounding_box(plot).width / 182.0
 }
 
-// Puts a finger on a day, half way down the chart, slides it by so many pixels, and lifts it.
+// Slides a finger by so many pixels from a day, half way down the chart.
 fn swipe(tab: BrowserTab, date: Int, right: F64, down: F64) {
-  (x, y) = (across(tab, date), tab.bounding_box(plot).height / 2.0)
-  tab.finger_down(plot, x, y)
-  tab.finger_move(plot, x + right, y + down)
+  place = tab.bounding_box(plot)
+  slide_finger(tab, place.x + across(tab, date), place.y + place.height / 2.0, right, down)
   tab.finger_up()
 }
 
@@ -42,4 +42,51 @@ test "swiping up past either chart scrolls the page, and leaves the day and the 
   expect_to_scroll(tab, 91, 0, -150)
   expect tab.texts(css(".today")) == ["Week 26, Sunday"]
   expect tab.texts(css(".totals div:last-child b")) == ["108 → 11"]
+}
+
+type Screen = study | replay | ending
+
+fn open_screen(screen: Screen, width: Int, height: Int) -> BrowserTab {
+  tab = open_phone(width: width, height: height)
+  if screen != :study { choose_remedy(tab, "Sweep up the worms") }
+  if screen == :ending { tab.click("Skip to the end") }
+  tab
+}
+
+// The page's clock stands still between waits, so a replay that's playing stays on its day.
+test "no swipe that scrolls changes what the page says, wherever it begins and however it slants" {
+  set_time_limit(2m)
+  screen = each(Screen.all)
+  (width, height) = each((390, 844), (820, 780))
+  tab = open_screen(screen, width, height)
+  at_first = tab.screen()
+  var dice = random.new(width + Int(screen))
+  for round in 0..10 {
+    (chart, before) = (tab.bounding_box(plot), scrolled(tab))
+    x = chart.x + dice.float() * chart.width * if round < 4 { 0.3 } else { 1.0 }
+
+    // Every other swipe begins on the chart, and goes back the way that the last one came.
+    (y, down) = if round % 2 == 0 {
+      (F64(dice.between(200, 500)), -F64(dice.between(60, 140)))
+    } else {
+      (chart.y + dice.float() * chart.height / 2.0, F64(dice.between(30, 60)))
+    }
+
+    slant = dice.float() * if x < chart.x + chart.width / 2.0 { 0.9 } else { -0.9 }
+    slide_finger(tab, x, y, down.abs() * slant, down)
+    tab.finger_up()
+    expect scrolled(tab) != before and tab.screen() == at_first
+  }
+}
+
+test "nor does the wheel, or a touch that the browser takes away, as it does to scroll" {
+  set_time_limit(2m)
+  tab = open_screen(each(Screen.all), 390, 1000)
+  at_first = tab.screen()
+  tab.finger_down(plot, 30, 60)
+  expect tab.screen() == at_first
+  tab.cancel_touch()
+  tab.focus("Day to show")
+  tab.scroll_by(plot, 0, 100)
+  expect tab.screen() == at_first
 }
