@@ -28,6 +28,10 @@ Each pair A → B has a **standing**, from B's row in A's forced table with all 
 - **The fourth star,** "Backed it with trials", is for a remedy that beats the manager and is Shown, over all the weeks paid for. It can be won within the budget at every airfield, and a game that was finished before there was such a star gets it if it earned it.
 - **The ending** gives the standing of your remedy and of each true arrow. Then it lists the *flukes*: the Shown or Hinted pairs where A doesn't truly lead to B, in the order of loose ends.
 
+## Under the player's hand
+
+- **Scrolling never changes the day shown, or stops the replay.** On either chart, a day is picked by a tap, a sideways drag, the mouse or the keys.
+
 ## Limits
 
 The owner has settled these. A save holds only an airfield's number and your choices, so lifting either of the first two would change some airfields for players who have already begun them.

@@ -4,19 +4,8 @@
 .lanes { position: relative; display: grid; grid-auto-rows: minmax(0, 1fr); gap: 1px; padding-block: 3px }
 .lane { width: 100%; height: 100%; stroke: var(--tint); stroke-width: 0.76 }
 
-input {
-  position: absolute;
-  inset: 0 auto 0 0;
-  height: 100%;
-  margin: 0;
-  appearance: none;
-  opacity: 0;
-  cursor: ew-resize;
-}
-
-/* With a thumb that's one day wide, the day that's picked is the one under the pointer. */
-input::-webkit-slider-thumb { appearance: none; width: var(--day-width); border: 0 }
-input::-moz-range-thumb { width: var(--day-width); border: 0 }
+.picker { position: absolute; inset: 0 auto 0 0; cursor: ew-resize; touch-action: pan-y; user-select: none }
+input { display: block; width: 100%; height: 100%; margin: 0; opacity: 0; pointer-events: none }
 
 .cursor {
   position: absolute;

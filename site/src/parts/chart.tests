@@ -1,6 +1,6 @@
 // Picking a day on "The log" and on "Both logs", and scrolling past them.
 import random
-import test_tabs { BrowserTab, css, wait }
+import test_tabs { BrowserTab, css, open_tab, wait }
 import ../helpers { choose_remedy, open_phone, scrolled, slide_finger }
 
 with test_tabs
@@ -89,4 +89,40 @@ test "nor does the wheel, or a touch that the browser takes away, as it does to 
   tab.focus("Day to show")
   tab.scroll_by(plot, 0, 100)
   expect tab.screen() == at_first
+}
+
+test "a tap picks the day under the finger, a sideways drag follows it, and the keys go on" {
+  set_time_limit(2m)
+  tab = open_screen(:ending, 390, 844)
+  tab.finger_down(plot, across(tab, 91), 60)
+  tab.finger_up()
+  expect day_shown(tab) == "Week 14, Monday"
+
+  // Once it's a drag, the finger can come back to where it began.
+  tab.finger_down(plot, across(tab, 120), 60)
+  tab.finger_move(plot, across(tab, 150), 70)
+  expect day_shown(tab) == "Week 22, Thursday"
+  tab.finger_move(plot, across(tab, 121), 20)
+  expect day_shown(tab) == "Week 18, Wednesday"
+  tab.finger_move(plot, -10, 60)
+  tab.finger_up()
+  expect day_shown(tab) == "Week 1, Monday"
+  tab.press("right")
+  expect day_shown(tab) == "Week 1, Tuesday"
+}
+
+test "the mouse picks a day only while its button is down, and never one that's still to come" {
+  tab = open_tab("/")
+  tab.point_at(plot, across(tab, 10), 60)
+  expect day_shown(tab) == "Week 8, Sunday"
+  tab.pointer_down()
+  expect day_shown(tab) == "Week 2, Thursday"
+  tab.point_at(plot, across(tab, 100), 60)
+  expect day_shown(tab) == "Week 8, Sunday"
+  tab.point_at(plot, across(tab, 11), -40)
+  tab.pointer_up()
+  tab.point_at(plot, across(tab, 30), 60)
+  expect day_shown(tab) == "Week 2, Friday"
+  tab.press("left")
+  expect day_shown(tab) == "Week 2, Thursday"
 }

@@ -52,7 +52,7 @@ test "pressing on the log picks the day that's under the pointer" {
   for (date, caption) in [
     (1.5, "Week 1, Tuesday"), (30.5, "Week 5, Wednesday"), (54.5, "Week 8, Saturday"),
   ] {
-    tab.point_at("Day to show", date * day_width, 60)
+    tab.point_at(css(".plot"), date * day_width, 60)
     tab.pointer_down()
     tab.pointer_up()
     expect tab.texts(css("figcaption b")) == [caption]
