@@ -30,7 +30,7 @@ Each pair A → B has a **standing**, from B's row in A's forced table with all 
 
 ## Under the player's hand
 
-- **Scrolling never changes the day shown, or stops the replay.** On either chart, a day is picked by a tap, a sideways drag, the mouse or the keys.
+- **Scrolling never changes the day shown, or stops the replay.** On either chart, a day is picked by a tap, a sideways drag, the mouse or the keys. The replay's totals run to that day, and say so: "108 → 11 of 182 days".
 
 ## Limits
 

@@ -80,7 +80,7 @@ test "the replay is of the season that was watched, and its figures agree with i
     changed = List.filled_by(182, date => before[date] != after[date]).count(it => it)
     expect (changed == 0) == (factor is :rain | :mowing | :boats)
     expect tab.texts(css(".totals div:nth-child({index + 1}) dd")) == [
-      "{before.count(it => it)} → {after.count(it => it)} days",
+      "{before.count(it => it)} → {after.count(it => it)} of 182 days",
       if changed == 0 { "Every day the same" } else { "{changed} days changed" },
     ]
   }
@@ -101,4 +101,17 @@ test "for someone who asks for less motion, the replay waits at its end" {
   choose_remedy(tab, "Sweep up the worms")
   expect headline(tab) == "Gull days fell from 108 to 11"
   expect tab.is_visible("Play")
+}
+
+test "the totals keep their height, from the shortest to the longest" {
+  set_time_limit(2m)
+  tab = open_tab("/")
+  choose_remedy(tab, "Ban the van")
+  for width in [320, 356, 360, 520, 1040, 1280] {
+    tab.resize(width, 800)
+    tab.type("Day to show", "0")
+    at_first = tab.bounding_box(css(".totals")).height
+    tab.type("Day to show", "181")
+    expect tab.bounding_box(css(".totals")).height == at_first
+  }
 }

@@ -11,13 +11,11 @@
 .twin-logs { --row-height: 1.75rem }
 .today { position: absolute; top: 0; color: var(--muted-foreground); font-size: 0.8rem }
 
-.totals { display: grid; grid-template-columns: repeat(auto-fit, minmax(9rem, 1fr)); gap: 0.5rem; margin: 0; font-size: 0.85rem }
-.totals div { display: flex; flex-wrap: wrap; justify-content: space-between; gap: 0 0.5rem; padding: 0.4rem 0.6rem; border-radius: 0.5rem; background: var(--watched-wash) }
+/* The longest total fits on one line, so the panel keeps its height as the days go by. */
+.totals { display: grid; grid-template-columns: repeat(auto-fit, minmax(9.6rem, 1fr)); gap: 0.5rem; margin: 0; font-size: 0.85rem }
+.totals div { display: flex; flex-direction: column; padding: 0.4rem 0.5rem; border-radius: 0.5rem; background: var(--watched-wash) }
 .totals .changed { background: var(--forced-wash) }
 .totals dt { color: inherit }
-.totals dd { margin: 0; font-variant-numeric: tabular-nums }
-.totals dd:last-child { width: 100%; color: var(--muted-foreground); font-size: 0.78rem }
-
-@media (width < 76rem) {
-  .totals div { flex-direction: column }
-}
+.totals dd { margin: 0; font-size: 0.78rem; font-variant-numeric: tabular-nums }
+.totals b { font-size: 0.85rem }
+.totals dd:last-child { color: var(--muted-foreground) }

@@ -53,7 +53,10 @@ view Total(factor: Factor, untouched: [Day], remedied: [Day]) {
 
   <div class.changed={changed > 0}>
     <dt><FactorName factor={factor}/></dt>
-    <dd><b>"{count_days(untouched, factor)} → {count_days(remedied, factor)}"</b> " days"</dd>
+    <dd>
+      <b>"{count_days(untouched, factor)} → {count_days(remedied, factor)}"</b>
+      " of {untouched.size.with_noun("day", "days")}"
+    </dd>
     <dd>
       if changed == 0 { "Every day the same" } else { "{changed.with_noun("day", "days")} changed" }
     </dd>

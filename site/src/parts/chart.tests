@@ -2,12 +2,17 @@
 import random
 import test_tabs { BrowserTab, css, open_tab, wait }
 import ../helpers { choose_remedy, open_phone, scrolled, slide_finger }
+import ../rules/factor { Factor }
 
 with test_tabs
 
 const plot = css(".plot")
 
 fn day_shown(tab: BrowserTab) -> Text { tab.attribute("Day to show", "aria-valuetext") else "" }
+
+fn total(tab: BrowserTab, factor: Factor) -> Text {
+  tab.texts(css(".totals div:has(.tint-{factor.name}) dd"))[0]
+}
 
 // How far across the chart the middle of a day is.
 fn across(tab: BrowserTab, date: Int) -> F64 {
@@ -41,7 +46,7 @@ test "swiping up past either chart scrolls the page, and leaves the day and the 
 
   expect_to_scroll(tab, 91, 0, -150)
   expect tab.texts(css(".today")) == ["Week 26, Sunday"]
-  expect tab.texts(css(".totals div:last-child b")) == ["108 → 11"]
+  expect total(tab, :gulls) == "108 → 11 of 182 days"
 }
 
 type Screen = study | replay | ending
@@ -107,8 +112,9 @@ test "a tap picks the day under the finger, a sideways drag follows it, and the 
   tab.finger_move(plot, -10, 60)
   tab.finger_up()
   expect day_shown(tab) == "Week 1, Monday"
+  expect total(tab, :boats) == "1 → 1 of 1 day" and total(tab, :gulls) == "0 → 0 of 1 day"
   tab.press("right")
-  expect day_shown(tab) == "Week 1, Tuesday"
+  expect day_shown(tab) == "Week 1, Tuesday" and total(tab, :gulls) == "1 → 0 of 2 days"
 }
 
 test "the mouse picks a day only while its button is down, and never one that's still to come" {
