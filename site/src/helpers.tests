@@ -22,6 +22,36 @@ pub fn open_phone(width: Int = 390, height: Int = 844) -> BrowserTab {
 // How far down the page the window is.
 pub fn scrolled(tab: BrowserTab) -> F64 { -tab.bounding_box(css("html")).y }
 
+pub fn scroll_to_foot(tab: BrowserTab) {
+  tab.scroll_by(css("main"), 0, 5000)
+  wait(1s)
+}
+
+// A place in the window.
+pub data Spot { x: F64, y: F64 }
+
+pub fn middle_of(tab: BrowserTab, target: Str) -> Spot {
+  place = tab.bounding_box(target)
+  Spot { x: place.x + place.width / 2.0, y: place.y + place.height / 2.0 }
+}
+
+pub type Pointer = mouse | finger
+
+// Presses whatever is at the spot, where a click would go looking for its target.
+pub fn press_spot(tab: BrowserTab, spot: Spot, pointer: Pointer) {
+  match pointer {
+    :mouse => {
+      tab.point_at(css("html"), spot.x, spot.y + scrolled(tab))
+      tab.pointer_down()
+      tab.pointer_up()
+    }
+    :finger => {
+      tab.finger_down(css("html"), spot.x, spot.y + scrolled(tab))
+      tab.finger_up()
+    }
+  }
+}
+
 // Puts a finger on a spot of the window, whatever is there, and slides it by so many pixels.
 pub fn slide_finger(tab: BrowserTab, x: F64, y: F64, right: F64, down: F64) {
   on_page = y + scrolled(tab)
@@ -71,6 +101,10 @@ pub fn node(factor: Factor) -> Text { css(".node[data-factor={factor.name}]") }
 pub fn draw_arrow(tab: BrowserTab, from: Factor, to: Factor) {
   tab.click(node(from))
   tab.click(node(to))
+}
+
+pub fn draw_arrows(tab: BrowserTab, arrows: [(Factor, Factor)]) {
+  for (from, to) in arrows { draw_arrow(tab, from, to) }
 }
 
 pub fn has_arrow(tab: BrowserTab, from: Factor, to: Factor) -> Bool {
