@@ -1,4 +1,5 @@
 // Steps and readings that the page tests share.
+import random
 import test_tabs { BrowserTab, css, open_blank_tab, open_tab, role, wait }
 import ./rules/factor { Factor }
 import ./rules/inquiry { trial_price }
@@ -22,10 +23,12 @@ pub fn open_phone(width: Int = 390, height: Int = 844) -> BrowserTab {
 // How far down the page the window is.
 pub fn scrolled(tab: BrowserTab) -> F64 { -tab.bounding_box(css("html")).y }
 
-pub fn scroll_to_foot(tab: BrowserTab) {
-  tab.scroll_by(css("main"), 0, 5000)
-  wait(1s)
+pub fn scroll_down(tab: BrowserTab, pixels: F64) {
+  tab.scroll_by(css(".purse"), 0, pixels)
+  wait(50ms)
 }
+
+pub fn scroll_to_foot(tab: BrowserTab) { scroll_down(tab, 5000) }
 
 // A place in the window.
 pub data Spot { x: F64, y: F64 }
@@ -105,6 +108,25 @@ pub fn draw_arrow(tab: BrowserTab, from: Factor, to: Factor) {
 
 pub fn draw_arrows(tab: BrowserTab, arrows: [(Factor, Factor)]) {
   for (from, to) in arrows { draw_arrow(tab, from, to) }
+}
+
+// Gives Saltings a tangle of arrows, and trials of the worms and the gulls.
+pub fn load_any_case(tab: BrowserTab, edit dice: random.Rng, arrow_count: Size) {
+  var order = Factor.all[..].list()
+  dice.shuffle(edit order)
+  var arrows = List<Text>()
+  for place, to in order {
+    for from in order[..place] { arrows.push(`{"from":"` + from.name + `","to":"` + to.name + `"}`) }
+  }
+
+  dice.shuffle(edit arrows)
+  trials = ["worms", "gulls"].flat_map(name => {
+    [true, false].map(is_on => `{"trial":{"factor":"` + name + `","is_on":` + "{is_on}" + "}}")
+  })
+
+  game = `"bought":[` + trials.join(",") + `],"sketch":[` + arrows[..arrow_count].join(",") + "]"
+  tab.store(:local, "gulls", `{"inquiries":[[1,{` + game + `}]]}`)
+  tab.reload()
 }
 
 pub fn has_arrow(tab: BrowserTab, from: Factor, to: Factor) -> Bool {

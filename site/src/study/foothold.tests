@@ -1,6 +1,10 @@
 // What stays where it is in the window, as the study changes round it.
+import random
 import test_tabs { BrowserTab, css, open_tab, wait }
-import ../helpers { Pointer, Spot, draw_arrows, middle_of, open_phone, press_spot, scroll_to_foot }
+import ../helpers {
+  Pointer, Spot, draw_arrows, middle_of, load_any_case, open_phone, run_trial, scroll_down,
+  press_spot, scroll_to_foot,
+}
 
 with test_tabs
 
@@ -65,4 +69,53 @@ test "so do two presses that move two remarks, even if the whole page fits in th
   draw_arrows(tab, [(:worms, :van), (:mowing, :van), (:rain, :worms), (:van, :gulls)])
   draw_arrows(tab, [(:worms, :gulls), (:mowing, :gulls)])
   expect_two_presses_to_undo(tab, 4, :mouse)
+}
+
+// The page can't scroll in the tallest, and can only scroll a little in the one before.
+const windows = [
+  (320, 480), (390, 844), (740, 360), (820, 1180), (1280, 800), (1280, 1500), (1280, 2200),
+]
+
+test "any turn, made or refused, leaves its button where it was, and a second press undoes it" {
+  set_time_limit(2m)
+  (width, height) = each(windows)
+  var dice = random.new(width + height), made = 0
+  tab = open_window(width, height, :mouse)
+  load_any_case(tab, edit dice, 9)
+  for _ in 0..12 {
+    line = dice.between(1, 9)
+    scroll_down(tab, middle_of(tab, turn_button(line)).y - F64(dice.between(80, height - 20)))
+    (drawn, spot) = (arrows(tab), middle_of(tab, turn_button(line)))
+    presses = dice.between(2, 3)
+    for press in 1..=presses {
+      press_spot(tab, spot, :mouse)
+      wait(Duration.from_ms(dice.below(700)))
+      expect_to_stay(tab, line, spot)
+      if press == 2 { expect arrows(tab) == drawn }
+    }
+
+    if arrows(tab) != drawn { made += 1 }
+  }
+
+  expect made > 0
+}
+
+// As the week's days come, the lines above get figures, and the tables above those fill up.
+test "the button also stays while a week plays between the two presses" {
+  set_time_limit(2m)
+  (width, height) = each((390, 844), (740, 360), (820, 2400))
+  tab = open_window(width, height, :mouse)
+  draw_arrows(tab, [(:worms, :van), (:worms, :gulls), (:worms, :boats), (:rain, :mowing)])
+  run_trial(tab, :worms, true)
+  tab.click("Force off, £250")
+  scroll_to_foot(tab)
+  (drawn, spot) = (arrows(tab), middle_of(tab, turn_button(4)))
+  press_spot(tab, spot, :mouse)
+  for _ in 0..8 {
+    wait(320ms)
+    expect_to_stay(tab, 4, spot)
+  }
+
+  press_spot(tab, spot, :mouse)
+  expect arrows(tab) == drawn
 }
