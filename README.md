@@ -21,7 +21,7 @@ It's written in Stet, whose pages are experimental. It has only been tried in Ch
 Each pair A → B has a **standing**, from B's row in A's forced table with all days counted. It's "Shown" for More or Less, "Hinted" for either with a question mark, "Not shown" for Unclear, and "Untested" until A has been forced both on and off. No watched day counts towards a standing, and "Count" changes none.
 
 - **The panel** lists your arrows in the order drawn, with their standings, and says when your other arrows offer a longer way round. Then come the *loose ends*: the Shown or Hinted pairs that no chain of your arrows accounts for. Shown comes first, and then they go by A and by B, as the tabs run. Press a line to see A's tables.
-- **"Turn round"** makes A → B into B → A, in the same place in the list, and the case says so. It's free, and works while a week plays. It never adds or loses an arrow, and changes no other arrow, no logged day and no money, so a second press undoes it. The focus stays on the button, the page doesn't scroll, and the tables stay as they were.
+- **"Turn round"** makes A → B into B → A, in the same place in the list, and the case says so. It's free, and works while a week plays. It never adds or loses an arrow, and changes no other arrow, no logged day and no money, so a second press undoes it. The focus stays on the button, and the tables stay as they were.
 - **A turn that would make a loop is refused,** since causes never form one. That's so when your other arrows also lead from A to B. Nothing changes, and the case spells out the loop.
 - **A remedy** has the standing of its factor → Gulls. It's "Against" instead if that's Shown or Hinted, and the remedy takes the side that had the larger share of days with gulls. A tested remedy gives its own side first: "gulls on 0 of 7 days this way, 7 of 7 the other way". Any remedy can be chosen, and the dialog's two buttons stay in view while the remedies scroll.
 - **Nothing is given away.** Until you choose, the panel and the dialog go only by your arrows and the days shown so far.
@@ -31,6 +31,7 @@ Each pair A → B has a **standing**, from B's row in A's forced table with all 
 ## Under the player's hand
 
 - **Scrolling never changes the day shown, or stops the replay.** On either chart, a day is picked by a tap, a sideways drag, the mouse or the keys. The replay's totals run to that day, and say so: "108 → 11 of 182 days".
+- **A turn, made or refused, leaves its button where it is in the window,** so two presses on one spot leave the arrows as they were. If a line above gains or loses a remark, the rest of the page moves instead. Where it can't scroll up far enough, a gap is left above the arrows until the case next changes. The button also stays while a week plays, until you scroll, or go on to something else.
 
 ## Limits
 
@@ -52,7 +53,7 @@ The proofs cover the game's rules, in site/src/rules. **The page itself is only 
 | A standing agrees with its forced table | Pairs and remedies have the standings given under "Your case", and no watched day counts towards one. A remedy is never Shown or Hinted unless its side had the smaller share of days with gulls. | That standings keep pace as a week plays, and that "Count" changes none |
 | A remedy's counts are its own | They're the exact counts of days with gulls, with its factor forced its way and the other way. It has them just when it's tested, and they never point against its standing. | |
 | The case is complete, and gives nothing away | The loose ends are just the Shown and Hinted pairs that your diagram has no chain for, each once and in order. So are the flukes, for the true diagram. A longer way round an arrow is found just when your other arrows have one. | That nothing is given away, and the remark that your diagram has a pair "the other way round" |
-| "Turn round" changes one arrow, and nothing else | The arrow is reversed in its place. No other arrow, logged day or money changes. A turn is refused just when it would make a loop or the arrow has gone, and then nothing changes. Turning the same arrow back is never refused, and restores the list. | The focus, the message, and that the page doesn't scroll. A turn can move its button, so a second press on the same spot may miss, or turn another arrow (see REVIEWS.md). |
+| "Turn round" changes one arrow, and nothing else | The arrow is reversed in its place. No other arrow, logged day or money changes. A turn is refused just when it would make a loop or the arrow has gone, and then nothing changes. Turning the same arrow back is never refused, and restores the list. | The focus, the message, and that the button stays where it is for a second press |
 | Remedies are compared using identical weather and luck | Every replay has the same luck on the same day. No remedy changes any day's rain, or anything else that isn't downstream of it. The season left alone matches each day that you watched. The ranking has each remedy once, best first, with its true count of days with gulls. | |
 | The ending tells the truth | The arrows that it reveals are the ones that made the days. Each of yours is rightly marked as right, indirect, backwards or unfounded. Each star is won just when it's earned: the first by fewer days with gulls than both a ban and doing nothing, the second by a remedy that no other beats, the third by exactly the true arrows, and the fourth by winning the first with a remedy that's Shown. No fluke wins the fourth for a remedy that doesn't reach the gulls. | Which true arrows are dashed or marked "Missed", and most of the moral (see below) |
 | Your choices stay as you made them | You can't spend more than an airfield's budget. Buying, drawing, rubbing out and choosing a remedy each change nothing else in that game, and nothing in it changes once a remedy is chosen. | The prices, starting again, keeping each airfield's game apart, and play in two tabs |
@@ -80,7 +81,6 @@ That there's always a reason, and that it's the whole reason, is only tested, ag
 - Pressing a line moves the focus to the forced table. If the window is too short for both tables, that's the one left in view.
 - The case is below the diagram and the buying buttons. If a line goes while the foot of the page is in view, its room is left blank so that nothing slides.
 - What the case says of a turn is at the foot of the panel, or of the window if the panel runs past that. It stays until you next draw, rub out or turn an arrow in that tab. A turn also puts the hint under the diagram back to how to draw.
-- A turn can give a line above it a remark, or take one away, and the button then moves with its line.
 - The moral names the causes that the van and the gulls share, leaving out any that another accounts for. Where the gulls bring the van, it says so first, and names only causes that would bring the van without their help.
 - Starting an airfield again brings the same luck. Tabs share one game, including which airfield is open, and a fresh start clears the screen in all of them.
 

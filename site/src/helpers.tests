@@ -40,11 +40,23 @@ pub fn middle_of(tab: BrowserTab, target: Str) -> Spot {
 
 pub type Pointer = mouse | finger
 
-// Presses whatever is at the spot, where a click would go looking for its target.
-pub fn press_spot(tab: BrowserTab, spot: Spot, pointer: Pointer) {
+// Presses the middle of the target, and returns where that was.
+pub fn press_middle(tab: BrowserTab, target: Str, pointer: Pointer) -> Spot {
+  spot = middle_of(tab, target)
+  if pointer == :finger {
+    tab.tap(target)
+  } else {
+    tab.hover(target)
+    press_again(tab, spot, pointer)
+  }
+
+  spot
+}
+
+// Presses whatever is now at the spot that was last pressed.
+pub fn press_again(tab: BrowserTab, spot: Spot, pointer: Pointer) {
   match pointer {
     :mouse => {
-      tab.point_at(css("html"), spot.x, spot.y + scrolled(tab))
       tab.pointer_down()
       tab.pointer_up()
     }

@@ -6,6 +6,7 @@ import ../rules/diagram { Arrow, Diagram }
 import ../rules/factor { Factor }
 import ../rules/season { Entry }
 import ../words { describe_arrow, describe_chain }
+import ./foothold { footing }
 import ./notice { Notice, report }
 
 // `log` has the days shown so far. This file can't see the airfield, and so gives nothing away.
@@ -13,10 +14,16 @@ pub view CasePanel(
   log: [Entry],
   sketch: Diagram,
   notice: Notice,
+  stance: footing,
   on.look_up: Factor,
   on.turn: Arrow,
 ) {
   live loose_ends = unexplained(log, sketch)
+
+  fn turn(arrow: Arrow) {
+    stance.hold("#{line_id(arrow)}")
+    on.turn(arrow)
+  }
 
   // The panel takes the focus if the line that had it goes.
   <section class="panel case" aria-label="Your case" tabindex="-1">
@@ -30,14 +37,14 @@ pub view CasePanel(
       <section class="arrows">
         <h3>"Your arrows" " " <small>"What did forcing each cause do?"</small></h3>
         if sketch.arrows.is_empty() { <p class="muted">"You haven't drawn any arrows."</p> }
-        <ul>
-          for arrow in sketch.arrows key ends(arrow) {
-            <li>
+        <ul style.padding-top="{stance.headroom}px">
+          for arrow in sketch.arrows key line_id(arrow) {
+            <li id={line_id(arrow)}>
               <Line log={log} sketch={sketch} pair={arrow} on.look_up={on.look_up(value)}/>
               <button
                 class="small turn"
                 aria-label="Turn round {describe_arrow(arrow)}"
-                on.click={on.turn(arrow)}
+                on.click={turn(arrow)}
               >
                 "Turn round"
               </button>
@@ -64,7 +71,9 @@ pub view CasePanel(
 
 // This is the same whichever way the arrow points, so a line that's turned keeps the focus. No two
 // arrows share it, as they would make a loop.
-fn ends(arrow: Arrow) -> Text { [arrow.from.name, arrow.to.name].sorted().join(" ") }
+fn line_id(arrow: Arrow) -> HtmlName {
+  "line-{[arrow.from.name, arrow.to.name].sorted().join("-")}"
+}
 
 view Line(log: [Entry], sketch: Diagram, pair: Arrow, on.look_up: Factor) {
   <button class="plain line" on.click={on.look_up(pair.from)}>

@@ -1,9 +1,9 @@
 // What stays where it is in the window, as the study changes round it.
 import random
-import test_tabs { BrowserTab, css, open_tab, wait }
+import test_tabs { BoundingBox, BrowserTab, css, open_tab, wait }
 import ../helpers {
-  Pointer, Spot, draw_arrows, middle_of, load_any_case, open_phone, run_trial, scroll_down,
-  press_spot, scroll_to_foot,
+  Pointer, Spot, draw_arrows, middle_of, node, load_any_case, open_phone, press_again, run_trial,
+  scroll_down, press_middle, scroll_to_foot,
 }
 
 with test_tabs
@@ -31,16 +31,16 @@ test "a turn that gives a line above it a remark leaves its button in place for 
   tab = open_window(width, height, pointer)
   draw_arrows(tab, [(:worms, :van), (:rain, :worms), (:van, :gulls), (:worms, :gulls)])
   scroll_to_foot(tab)
-  (drawn, spot) = (arrows(tab), middle_of(tab, "Turn round Van → Gulls"))
+  drawn = arrows(tab)
   for pause in [700ms, 10s] {
-    press_spot(tab, spot, pointer)
+    spot = press_middle(tab, "Turn round Van → Gulls", pointer)
     expect arrows(tab)[2] == "Gulls → Van"
     expect tab.texts(css(".arrows li:first-child .remark"))
       == ["It may not be direct, as you also have Worms → Gulls → Van."]
     expect_to_stay(tab, 3, spot)
 
     wait(pause)
-    press_spot(tab, spot, pointer)
+    press_again(tab, spot, pointer)
     expect arrows(tab) == drawn and tab.texts(css(".report")) == ["Turned Gulls → Van round."]
     wait(1s)
   }
@@ -48,11 +48,11 @@ test "a turn that gives a line above it a remark leaves its button in place for 
 
 fn expect_two_presses_to_undo(tab: BrowserTab, line: Int, pointer: Pointer) {
   scroll_to_foot(tab)
-  (drawn, spot) = (arrows(tab), middle_of(tab, turn_button(line)))
-  press_spot(tab, spot, pointer)
+  drawn = arrows(tab)
+  spot = press_middle(tab, turn_button(line), pointer)
   expect arrows(tab) != drawn
   wait(700ms)
-  press_spot(tab, spot, pointer)
+  press_again(tab, spot, pointer)
   expect arrows(tab) == drawn
 }
 
@@ -85,11 +85,11 @@ test "any turn, made or refused, leaves its button where it was, and a second pr
   for _ in 0..12 {
     line = dice.between(1, 9)
     scroll_down(tab, middle_of(tab, turn_button(line)).y - F64(dice.between(80, height - 20)))
-    (drawn, spot) = (arrows(tab), middle_of(tab, turn_button(line)))
-    presses = dice.between(2, 3)
-    for press in 1..=presses {
-      press_spot(tab, spot, :mouse)
-      wait(Duration.from_ms(dice.below(700)))
+    drawn = arrows(tab)
+    spot = press_middle(tab, turn_button(line), :mouse)
+    for press in 1..=dice.between(2, 3) {
+      if press > 1 { press_again(tab, spot, :mouse) }
+      wait(Duration.from_ms(dice.below(300)))
       expect_to_stay(tab, line, spot)
       if press == 2 { expect arrows(tab) == drawn }
     }
@@ -109,13 +109,47 @@ test "the button also stays while a week plays between the two presses" {
   run_trial(tab, :worms, true)
   tab.click("Force off, £250")
   scroll_to_foot(tab)
-  (drawn, spot) = (arrows(tab), middle_of(tab, turn_button(4)))
-  press_spot(tab, spot, :mouse)
+  drawn = arrows(tab)
+  spot = press_middle(tab, turn_button(4), :mouse)
   for _ in 0..8 {
     wait(320ms)
     expect_to_stay(tab, 4, spot)
   }
 
-  press_spot(tab, spot, :mouse)
+  press_again(tab, spot, :mouse)
   expect arrows(tab) == drawn
+}
+
+fn places(tab: BrowserTab) -> List<BoundingBox> { tab.bounding_boxes(css(".board, .offer button")) }
+
+test "once the player draws or rubs out, it's the diagram and the buying buttons that stay again" {
+  set_time_limit(2m)
+  tab = open_window(1280, 1100, :finger)
+  draw_arrows(tab, [(:worms, :van), (:gulls, :van), (:rain, :mowing)])
+  scroll_to_foot(tab)
+  tab.tap(turn_button(3))
+  var before = places(tab)
+
+  // A finger that drags doesn't take the focus off the button.
+  tab.finger_down(node(:worms), 30, 30)
+  tab.finger_move(node(:gulls), 30, 30)
+  tab.finger_up()
+  expect tab.count(css(".remark")) == 1 and places(tab) == before
+
+  tab.tap(turn_button(3))
+  before = places(tab)
+  tab.press_in("Rub out Worms → Gulls", "enter")
+  expect tab.count(css(".remark")) == 0 and places(tab) == before
+}
+
+test "room that was left above the arrows goes with the next change" {
+  set_time_limit(2m)
+  tab = open_window(1280, 1600, :mouse)
+  draw_arrows(tab, [(:worms, :van), (:gulls, :van), (:worms, :gulls)])
+  first_line = middle_of(tab, turn_button(1))
+  spot = press_middle(tab, turn_button(2), :mouse)
+  expect_to_stay(tab, 2, spot)
+  expect middle_of(tab, turn_button(1)).y > first_line.y + 10.0
+  draw_arrows(tab, [(:rain, :boats)])
+  expect_to_stay(tab, 1, first_line)
 }

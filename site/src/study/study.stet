@@ -7,7 +7,7 @@ import ../scene/scene { Scene }
 import ../words { describe_arrow, describe_date, on_or_off }
 import ./bench { Bench, Question, go_to_tables }
 import ./case_panel { CasePanel }
-import ./foothold { Foothold }
+import ./foothold { Foothold, footing }
 import ./log { Log }
 import ./memo { Memo }
 import ./notice { Notice, explain, report }
@@ -29,6 +29,7 @@ pub view Study() {
   live log = game.log[..game.log.size - @days_to_come].list()
   live date = min(@picked_date else @log.size, @log.size - 1)
   live drawn = game.inquiry.sketch.arrows.map(describe_arrow).join(", ")
+  live stance = footing("{@log.size} days, {@drawn}, {report(@notice)}")
 
   action play_week(week: Week) {
     skip if running
@@ -76,10 +77,11 @@ pub view Study() {
       log={@log}
       sketch={game.inquiry.sketch}
       notice={@notice}
+      stance={@stance}
       on.look_up={look_up(value)}
       on.turn={turn_round(value)}
     />
-    <Foothold contents="{@log.size} days, {@drawn}, {report(@notice)}"/>
+    <Foothold top={@stance.foothold_top}/>
     if @is_choosing {
       <RemedyDialog log={@log} on.close={@is_choosing = false}/>
     }

@@ -152,15 +152,19 @@ test "a tap turns an arrow, and a double click turns it there and back" {
   expect arrows(tab) == ["Gulls → Van Untested"] and report(tab) == "Turned Van → Gulls round."
 }
 
-// Presses the button where it is, without scrolling to it as a click would.
+// Presses the button where it is, without scrolling to it as a click would. The rest of the page
+// moves only if the lines above the button have grown or shrunk.
 fn expect_turn_in_view(tab: BrowserTab, button: Str, window_height: Int) {
   tab.focus(button)
   wait(1s)
-  still = css(".board, .case h2")
-  before = tab.bounding_boxes(still)
+  (still, pressed, first) = (css(".board, .case h2"), css(":focus"), css(".arrows li:first-child"))
+  (before, was_at) = (tab.bounding_boxes(still), tab.bounding_box(pressed).y)
+  lines_above = was_at - tab.bounding_box(first).y
   tab.press("enter")
   wait(100ms)
-  expect tab.bounding_boxes(still) == before
+  is_at = tab.bounding_box(pressed).y
+  expect (is_at - was_at).abs() <= 1.0
+  if is_at - tab.bounding_box(first).y == lines_above { expect tab.bounding_boxes(still) == before }
 
   (said, masthead) = (tab.bounding_box(css(".report")), tab.bounding_box(css(".masthead")))
   expect said.y >= bottom(masthead) and bottom(said) <= F64(window_height)
