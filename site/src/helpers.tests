@@ -40,6 +40,13 @@ pub fn middle_of(tab: BrowserTab, target: Str) -> Spot {
 
 pub type Pointer = mouse | finger
 
+pub fn open_window(width: Int, height: Int, pointer: Pointer) -> BrowserTab {
+  if pointer == :finger { return open_phone(width: width, height: height) }
+  tab = open_tab("/")
+  tab.resize(width, height)
+  tab
+}
+
 // Presses the middle of the target, and returns where that was.
 pub fn press_middle(tab: BrowserTab, target: Str, pointer: Pointer) -> Spot {
   spot = middle_of(tab, target)

@@ -1,8 +1,8 @@
 // What stays where it is in the window, as the study changes round it.
 import random
-import test_tabs { BoundingBox, BrowserTab, css, open_tab, wait }
+import test_tabs { BoundingBox, BrowserTab, css, wait }
 import ../helpers {
-  Pointer, Spot, draw_arrows, middle_of, node, load_any_case, open_phone, press_again, run_trial,
+  Pointer, Spot, draw_arrows, middle_of, node, load_any_case, open_window, press_again, run_trial,
   scroll_down, press_middle, scroll_to_foot,
 }
 
@@ -12,13 +12,6 @@ fn arrows(tab: BrowserTab) -> List<Text> { tab.texts(css(".case .arrows b")) }
 
 // Lines are numbered from 1.
 fn turn_button(line: Int) -> Text { css(".arrows li:nth-child({line}) .turn") }
-
-fn open_window(width: Int, height: Int, pointer: Pointer) -> BrowserTab {
-  if pointer == :finger { return open_phone(width: width, height: height) }
-  tab = open_tab("/")
-  tab.resize(width, height)
-  tab
-}
 
 fn expect_to_stay(tab: BrowserTab, line: Int, spot: Spot) {
   now = middle_of(tab, turn_button(line))
