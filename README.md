@@ -32,6 +32,7 @@ Each pair A → B has a **standing**, from B's row in A's forced table with all 
 
 - **Scrolling never changes the day shown, or stops the replay.** On either chart, a day is picked by a tap, a sideways drag, the mouse or the keys. The replay's totals run to that day, and say so: "108 → 11 of 182 days".
 - **A turn, made or refused, leaves its button where it is in the window,** so two presses on one spot leave the arrows as they were. If a line above gains or loses a remark, the rest of the page moves instead. Where it can't scroll up far enough, a gap is left above the arrows until the case next changes. The button also stays while a week plays, until you scroll, or go on to something else.
+- **For one second after a line of the case is pressed, you go to an airfield or start one again, or a dialog closes, nothing can be bought in that tab.** Meanwhile the buying buttons look as they do while a week plays. A press in that second is dropped, and nothing else waits. A press counts when it's let go, and a reload starts no wait.
 
 ## Limits
 
@@ -89,7 +90,7 @@ That there's always a reason, and that it's the whole reason, is only tested, ag
 | In site/src | What it has |
 |-|-|
 | rules/ | The diagram, the world, the season, the counts, the standings, the case, the airfields and the ending's verdicts, with all of the claims and no views |
-| game.stet | The saved state |
+| game.stet, pause.stet | The saved state, and the second in which nothing can be bought |
 | study/ | The log, the tables, the trials, your diagram and your case |
 | ending/ | The replay and the reveal |
 | scene/, parts/ | The picture of the airfield, and the chart, the board and the line about a pair that both screens use |

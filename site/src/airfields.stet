@@ -2,6 +2,7 @@
 import icons { Icon }
 import widgets/dialog
 import ./game
+import ./pause
 import ./rules/airfield { AirfieldNumber, Charted, airfield_numbered, last_number }
 import ./rules/inquiry { Inquiry }
 import ./rules/marking { Medal }
@@ -38,6 +39,7 @@ pub view AirfieldsDialog(on.close) {
       </button>
       <button on.click={on.close()}>"Close"</button>
     </footer>
+    <pause.WhenClosed/>
   </dialog.Dialog>
 }
 

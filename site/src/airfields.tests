@@ -21,6 +21,7 @@ test "each airfield keeps its own progress, which the list shows" {
   tab.click("Skip to the end")
   tab.click("On to the next airfield")
   expect place_name(tab) == "Herring Point"
+  wait(1s)
   run_trial(tab, :boats, false)
   draw_arrow(tab, :boats, :gulls)
 
@@ -91,6 +92,7 @@ test "starting one airfield again leaves the others as they were" {
   tab = open_tab("/")
   run_trial(tab, :van, true)
   go_to_number(tab, "2")
+  wait(1s)
   run_trial(tab, :rain, true)
   open_list(tab)
   tab.click("Start Herring Point again")

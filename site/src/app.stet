@@ -3,8 +3,12 @@ import widgets/dialog
 import ./airfields { AirfieldsDialog }
 import ./ending/ending { Ending }
 import ./game
+import ./rules/inquiry { Inquiry }
 import ./study/study { Study }
 import ./words { pounds }
+
+// No handler, on any screen, can go round the one function that minds the pause in buying.
+claim never uses Inquiry.buy except [game.buy]
 
 view Page() {
   var is_travelling = false

@@ -1,6 +1,7 @@
 // The page's state: which airfield is being studied, and how far the player has got at each.
 import json { Json }
 import storage
+import ./pause
 import ./rules/airfield { AirfieldNumber, airfield_numbered }
 import ./rules/diagram { Arrow }
 import ./rules/inquiry { Inquiry }
@@ -32,6 +33,7 @@ pub live visit = "{@number}/{@career.value.restarts}"
 pub fn go_to(destination: AirfieldNumber) {
   @career.change(it => it.current = destination)
   Window.scroll_to("top")
+  pause.begin()
 }
 
 pub fn start_again(at: AirfieldNumber) {
@@ -41,6 +43,7 @@ pub fn start_again(at: AirfieldNumber) {
   })
 
   Window.scroll_to("top")
+  pause.begin()
 }
 
 fn change_inquiry<E>(change: pure fn(edit Inquiry) fails E) fails E {
@@ -48,7 +51,12 @@ fn change_inquiry<E>(change: pure fn(edit Inquiry) fails E) fails E {
   @career.change(it => change(edit it.inquiries.get_or_insert(shown, Inquiry())))
 }
 
-pub fn buy(week: Week) { change_inquiry(it => it.buy(week)) }
+pub data TooSoon {}
+
+pub fn buy(week: Week) {
+  if pause.is_on { fail TooSoon {} }
+  change_inquiry(it => it.buy(week))
+}
 
 pub fn draw(arrow: Arrow) { change_inquiry(it => it.draw(arrow)) }
 

@@ -98,15 +98,18 @@ pub fn marked_days(tab: BrowserTab, selector: Str = ".lane") -> List<List<Factor
   )
 }
 
-pub fn watch_week(tab: BrowserTab) {
-  tab.click("Watch a week, £20")
+// A press on a button that only looks disabled would be dropped without a word.
+fn buy_and_play(tab: BrowserTab, button: Str) {
+  expect tab.is_enabled(button)
+  tab.click(button)
   wait(3s)
 }
 
+pub fn watch_week(tab: BrowserTab) { buy_and_play(tab, "Watch a week, £20") }
+
 pub fn run_trial(tab: BrowserTab, factor: Factor, is_on: Bool) {
   tab.click(role(:tab, factor.label))
-  tab.click("Force {on_or_off(is_on)}, £{trial_price(factor)}")
-  wait(3s)
+  buy_and_play(tab, "Force {on_or_off(is_on)}, £{trial_price(factor)}")
 }
 
 // Buys a week with the factor forced on, and then one with it forced off.
@@ -135,7 +138,9 @@ pub fn load_any_case(tab: BrowserTab, edit dice: random.Rng, arrow_count: Size) 
   dice.shuffle(edit order)
   var arrows = List<Text>()
   for place, to in order {
-    for from in order[..place] { arrows.push(`{"from":"` + from.name + `","to":"` + to.name + `"}`) }
+    for from in order[..place] {
+      arrows.push(`{"from":"` + from.name + `","to":"` + to.name + `"}`)
+    }
   }
 
   dice.shuffle(edit arrows)

@@ -3,6 +3,7 @@ import widgets/dialog
 import ../game
 import ../parts/factor_icon { FactorIcon }
 import ../parts/finding { RemedyFinding }
+import ../pause
 import ../rules/diagram { Diagram }
 import ../rules/outcome { remedies }
 import ../rules/season { Entry, Remedy }
@@ -50,6 +51,7 @@ pub view RemedyDialog(log: [Entry], on.close) {
         <button class="primary" disabled={@chosen is none}>"Replay the season"</button>
       </footer>
     </form>
+    <pause.WhenClosed/>
   </dialog.Dialog>
 }
 

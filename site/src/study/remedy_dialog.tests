@@ -77,6 +77,7 @@ test "a fluke is shown like any other result, and more trials weaken it" {
   ]
 
   tab.click("Keep looking")
+  wait(1s)
   run_trials(tab, :van)
   tab.click("Choose a remedy…")
   expect tested_remedies(tab) == [

@@ -1,5 +1,6 @@
 // The screen on which the player gathers evidence.
 import ../game
+import ../pause
 import ../rules/diagram { Arrow, NotDrawn, Refusal }
 import ../rules/factor { Factor }
 import ../rules/season { Entry, Week, days_per_week }
@@ -34,7 +35,7 @@ pub view Study() {
   action play_week(week: Week) {
     skip if running
 
-    // The button already says why a week can't be bought.
+    // The button already shows that the week can't be bought.
     game.buy(week) catch _ { return }
     @picked_date = none
     for remaining in reverse 0..days_per_week {
@@ -46,6 +47,7 @@ pub view Study() {
   fn look_up(suspect: Factor) {
     @question = Question { suspect }
     go_to_tables()
+    pause.begin()
   }
 
   fn turn_round(arrow: Arrow) {
@@ -67,7 +69,7 @@ pub view Study() {
     <Bench
       log={@log}
       question={edit @question}
-      is_playing={play_week.running}
+      is_waiting={play_week.running or pause.is_on}
       on.buy={play_week(value)}
     />
     <Sketch notice={edit @notice}>
