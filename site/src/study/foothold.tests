@@ -3,7 +3,7 @@ import random
 import test_tabs { BoundingBox, BrowserTab, css, wait }
 import ../helpers {
   Pointer, Spot, draw_arrows, middle_of, node, load_any_case, open_window, press_again, run_trial,
-  scroll_down, press_middle, scroll_to_foot,
+  scroll_down, press_middle, scroll_to_foot, scrolled,
 }
 
 with test_tabs
@@ -145,4 +145,24 @@ test "room that was left above the arrows goes with the next change" {
   expect middle_of(tab, turn_button(1)).y > first_line.y + 10.0
   draw_arrows(tab, [(:rain, :boats)])
   expect_to_stay(tab, 1, first_line)
+}
+
+const usual_margin = 32.0
+
+fn room_below_case(tab: BrowserTab, window_height: Int) -> F64 {
+  place = tab.bounding_box(css(".case"))
+  F64(window_height) - place.y - place.height
+}
+
+test "widening the window after an arrow is drawn or turned leaves the whole case in view" {
+  set_time_limit(2m)
+  (narrow, wide) = each(((640, 800), (1280, 800)), ((820, 1180), (1180, 820)))
+  tab = open_window(narrow.0, narrow.1, :mouse)
+  scroll_to_foot(tab)
+  draw_arrows(tab, [(:van, :gulls)])
+  if each(false, true) { tab.click("Turn round Van → Gulls") }
+  tab.resize(wide.0, wide.1)
+  wait(100ms)
+  expect (room_below_case(tab, wide.1) - usual_margin).abs() <= 1.0
+  expect tab.bounding_box(css(".case")).y > 60.0
 }
