@@ -166,3 +166,29 @@ test "widening the window after an arrow is drawn or turned leaves the whole cas
   expect (room_below_case(tab, wide.1) - usual_margin).abs() <= 1.0
   expect tab.bounding_box(css(".case")).y > 60.0
 }
+
+test "after any change and then any resize, the page ends at the usual margin, or fits the window" {
+  set_time_limit(2m)
+  var dice = random.new(each(1..=3))
+  tab = open_window(390, 844, :mouse)
+  load_any_case(tab, edit dice, 12)
+  var size = 1
+  for _ in 0..8 {
+    line = dice.below(arrows(tab).size)
+    scroll_to_foot(tab)
+    match dice.below(3) {
+      0 => tab.press_in("Rub out {arrows(tab)[line]}", "enter")
+      1 => tab.click(turn_button(line + 1))
+      else => tab.press_in("Watch a week, £20", "enter")
+    }
+
+    size = (size + dice.between(1, windows.size - 1)) % windows.size
+    (width, height) = windows[size]
+    tab.resize(width, height)
+    wait(400ms)
+    for _ in 0..2 {
+      expect room_below_case(tab, height) <= usual_margin + 1.0 or scrolled(tab) == 0.0
+      scroll_to_foot(tab)
+    }
+  }
+}
