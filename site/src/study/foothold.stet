@@ -44,6 +44,16 @@ pub helper footing(contents: Text) {
     (@held_for, @scrolled) = (contents, window.scroll_y)
   }
 
+  // What was measured in one size of window means nothing in another.
+  task forget {
+    loop {
+      await Window.wait_for(["resize"])
+      (@scrolled, @grip, @headroom) = (0.0, none, 0.0)
+      await next_draw()
+      drop_owed_scroll()
+    }
+  }
+
   fn let_go_unless_on_line(event: Event) {
     held = @grip else return
     if event.target?.as<browser.Element>()?.closest(held.selector) is none { @grip = none }
@@ -61,6 +71,15 @@ pub helper footing(contents: Text) {
       if @grip?.slip() is some(slip) and slip.abs() >= 1.0 { @grip = none }
     }
   }
+}
+
+// A browser that scrolls to keep its place through a resize may be stopped by the foot of the page.
+// It goes the rest of the way as soon as there's room, unless the page has been scrolled since.
+fn drop_owed_scroll() {
+  whole = page.rect("html") else return
+  if whole.y + whole.height > F64(Window.size().1) + 1.0 { return }
+  at = window.scroll_y
+  for top in [at - 1.0, at] { window.scroll_to(top: top, behavior: :instant) }
 }
 
 // When the foot of the page is in view and the page gets shorter, the browser scrolls, and all

@@ -165,6 +165,11 @@ test "widening the window after an arrow is drawn or turned leaves the whole cas
   wait(100ms)
   expect (room_below_case(tab, wide.1) - usual_margin).abs() <= 1.0
   expect tab.bounding_box(css(".case")).y > 60.0
+
+  // Nor does the next change bring the blank back.
+  before = places(tab)
+  draw_arrows(tab, [(:worms, :gulls)])
+  expect places(tab) == before
 }
 
 test "after any change and then any resize, the page ends at the usual margin, or fits the window" {
