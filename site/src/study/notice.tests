@@ -1,6 +1,10 @@
 // Where the case puts what it says of a turn.
-import test_tabs { BoundingBox, BrowserTab, css }
-import ../helpers { draw_arrows, open_window, press_middle, scroll_down }
+import random
+import test_tabs { BoundingBox, BrowserTab, css, wait }
+import ../helpers {
+  draw_arrows, load_any_case, open_window, press_middle, run_trial, run_trials, scroll_down,
+}
+import ../rules/factor { Factor }
 
 with test_tabs
 
@@ -35,5 +39,60 @@ test "with its button at the foot of a small phone, a turned or refused line can
     expect tab.texts(css("{line(number)} b")) == [name]
     expect 700.0 < bottom(tab.bounding_box(css("{line(number)} b"))) <= 740.0
     expect_clear_report(tab, number, 740)
+  }
+}
+
+const windows = [(320, 480), (360, 740), (568, 320), (740, 360), (820, 1180), (1280, 800)]
+
+test "whatever is turned, and wherever its line then goes, the message is in view and clear of it" {
+  set_time_limit(2m)
+  (width, height) = each(windows)
+  var dice = random.new(width)
+  tab = open_window(width, height, :mouse)
+  load_any_case(tab, edit dice, 13)
+  for _ in 0..8 {
+    number = dice.between(1, 13)
+    lower_to_foot(tab, number, height, dice.between(1, 150))
+    _ = press_middle(tab, css("{line(number)} .turn"), :mouse)
+    expect_clear_report(tab, number, height)
+    lower_to_foot(tab, number, height, dice.between(1, height - 100))
+    expect_clear_report(tab, number, height)
+  }
+}
+
+// The first arrow has the longest remark, and would make the longest loop.
+test "the longest refusal is clear of the longest line, at every height in the window" {
+  set_time_limit(2m)
+  (width, height) = each(windows[..4].list())
+  tab = open_window(width, height, :mouse)
+  run_trials(tab, :rain)
+  draw_arrows(tab, [(:rain, :gulls)])
+  draw_arrows(tab, List.filled_by(5, place => (Factor.all[place], Factor.all[place + 1])))
+  tab.click("Turn round Rain → Gulls")
+  for room in 1..260 by 12 {
+    lower_to_foot(tab, 1, height, room)
+    expect_clear_report(tab, 1, height)
+  }
+}
+
+test "the message keeps clear as a week plays, and as the window gets shorter" {
+  set_time_limit(2m)
+  tab = open_window(360, 900, :mouse)
+  draw_arrows(tab, [(:gulls, :worms), (:worms, :van), (:rain, :boats), (:rain, :mowing)])
+  run_trial(tab, :worms, true)
+  lower_to_foot(tab, 1, 900, 120)
+  tab.click("Turn round Gulls → Worms")
+  for height in [860, 820, 790] {
+    tab.resize(360, height)
+    wait(50ms)
+    expect_clear_report(tab, 1, height)
+  }
+
+  tab.click("Force off, £250")
+  lower_to_foot(tab, 2, 790, 80)
+  for _ in 0..2 { _ = press_middle(tab, css("{line(2)} .turn"), :mouse) }
+  for _ in 0..8 {
+    wait(320ms)
+    expect_clear_report(tab, 2, 790)
   }
 }
