@@ -32,6 +32,7 @@ Each pair A → B has a **standing**, from B's row in A's forced table with all 
 
 - **Scrolling never changes the day shown, or stops the replay.** On either chart, a day is picked by a tap, a sideways drag, the mouse or the keys. The replay's totals run to that day, and say so: "108 → 11 of 182 days".
 - **A turn, made or refused, leaves its button where it is in the window,** so two presses on one spot leave the arrows as they were. If a line above gains or loses a remark, the rest of the page moves instead. Where it can't scroll up far enough, a gap is left above the arrows until the case next changes. The button also stays while a week plays, until you scroll, or go on to something else.
+- **The message about a turn stays in view,** and covers neither the pressed line nor any "Turn round" button. If its usual place would cover that line, it goes just above it. Only in a window too short for both, such as 320 × 200, can they still overlap.
 - **For one second after a line of the case is pressed, you go to an airfield or start one again, or a dialog closes, nothing can be bought in that tab.** Meanwhile the buying buttons look as they do while a week plays. A press in that second is dropped, and nothing else waits. A press counts when it's let go, and a reload starts no wait.
 - **After the window changes size,** there's only the usual margin below the case, unless the whole page fits in the window.
 
@@ -82,7 +83,7 @@ That there's always a reason, and that it's the whole reason, is only tested, ag
 - Your arrows don't say whether a cause raises or lowers its effect, and aren't marked on that.
 - Pressing a line moves the focus to the forced table. If the window is too short for both tables, that's the one left in view.
 - The case is below the diagram and the buying buttons. If a line goes while the foot of the page is in view, its room is left blank so that nothing slides, until the window changes size.
-- What the case says of a turn is at the foot of the panel, or of the window if the panel runs past that. It stays until you next draw, rub out or turn an arrow in that tab. A turn also puts the hint under the diagram back to how to draw.
+- What the case says of a turn is usually at the foot of the panel, or of the window if the panel runs past that. It stays until you next draw, rub out or turn an arrow in that tab. A turn also puts the hint under the diagram back to how to draw.
 - The moral names the causes that the van and the gulls share, leaving out any that another accounts for. Where the gulls bring the van, it says so first, and names only causes that would bring the van without their help.
 - Starting an airfield again brings the same luck. Tabs share one game, including which airfield is open, and a fresh start clears the screen in all of them.
 

@@ -7,7 +7,8 @@ import ../rules/factor { Factor }
 import ../rules/season { Entry }
 import ../words { describe_arrow, describe_chain }
 import ./foothold { footing }
-import ./notice { Notice, report }
+import ./notice { Notice }
+import ./report { Report }
 
 // `log` has the days shown so far. This file can't see the airfield, and so gives nothing away.
 pub view CasePanel(
@@ -21,7 +22,7 @@ pub view CasePanel(
   live loose_ends = unexplained(log, sketch)
 
   fn turn(arrow: Arrow) {
-    stance.hold("#{line_id(arrow)}")
+    stance.hold(line_selector(arrow))
     on.turn(arrow)
   }
 
@@ -65,7 +66,7 @@ pub view CasePanel(
         </ul>
       </section>
     </div>
-    <p class="report" class.refused={notice is :not_turned(_, _)} role="status">{report(notice)}</p>
+    <Report notice={notice} line={notice.pressed().map(line_selector)} stance={stance}/>
   </section>
 }
 
@@ -74,6 +75,8 @@ pub view CasePanel(
 fn line_id(arrow: Arrow) -> HtmlName {
   "line-{[arrow.from.name, arrow.to.name].sorted().join("-")}"
 }
+
+fn line_selector(arrow: Arrow) -> Text { "#{line_id(arrow)}" }
 
 view Line(log: [Entry], sketch: Diagram, pair: Arrow, on.look_up: Factor) {
   <button class="plain line" on.click={on.look_up(pair.from)}>

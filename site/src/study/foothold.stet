@@ -13,7 +13,8 @@ fn Grip.slip(self) -> F64? { (try page.rect(@selector)).y - @y }
 
 // `contents` has to change whenever anything in the study may change its height.
 pub helper footing(contents: Text) {
-  var held_for = ""
+  // This follows `contents`, once the page has been put where it belongs.
+  pub var held_for = ""
   var scrolled = 0.0
   var grip: Grip? = none
 

@@ -12,6 +12,14 @@ pub type Notice =
   | turned(Arrow)
   | not_turned(Arrow, reason: Text)
 
+// The arrow whose "Turn round" was pressed, if that was the last thing done.
+pub fn Notice.pressed(self) -> Arrow? {
+  match self {
+    :turned(arrow) | :not_turned(arrow, _) => arrow
+    :how_to_draw | :drew(_) | :rubbed_out(_) | :refused(_) => none
+  }
+}
+
 pub fn explain(refusal: Refusal, arrow: Arrow) -> Text {
   match refusal {
     :already_drawn => "You already have {describe_arrow(arrow)}."

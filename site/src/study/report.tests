@@ -96,3 +96,16 @@ test "the message keeps clear as a week plays, and as the window gets shorter" {
     expect_clear_report(tab, 2, 790)
   }
 }
+
+test "a message that has been lifted doesn't hide a line that the keyboard goes back to" {
+  set_time_limit(2m)
+  tab = open_window(360, 740, :mouse)
+  draw_arrows(tab, [(:worms, :gulls), (:gulls, :van), (:worms, :van), (:rain, :boats)])
+  lower_to_foot(tab, 3, 740, 60)
+  _ = press_middle(tab, css("{line(3)} .turn"), :mouse)
+  for _ in 0..5 {
+    tab.press("shift+tab")
+    wait(50ms)
+    expect not tab.bounding_box(css(":focus")).overlaps(tab.bounding_box(css(".report")))
+  }
+}
