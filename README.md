@@ -32,7 +32,7 @@ Each pair A → B has a **standing**, from B's row in A's forced table with all 
 
 - **Scrolling never changes the day shown, or stops the replay.** On either chart, a day is picked by a tap, a sideways drag, the mouse or the keys. The replay's totals run to that day, and say so: "108 → 11 of 182 days".
 - **A turn, made or refused, leaves its button where it is in the window,** so two presses on one spot leave the arrows as they were. If a line above gains or loses a remark, the rest of the page moves instead. Where it can't scroll up far enough, a gap is left above the arrows until the case next changes. The button also stays while a week plays, until you scroll, or go on to something else.
-- **The message about a turn stays in view,** and covers neither the pressed line nor any "Turn round" button. If its usual place would cover that line, it goes just above it. Only in a window too short for both, such as 320 × 200, can they still overlap.
+- **The message about a turn stays in view,** and covers neither the pressed line nor any "Turn round" button. If its usual place would cover that line, it goes just above it. Only in a window too short for both, such as 320 × 200, can it still cover the foot of the line.
 - **For one second after a line of the case is pressed, you go to an airfield or start one again, or a dialog closes, nothing can be bought in that tab.** Meanwhile the buying buttons look as they do while a week plays. A press in that second is dropped, and nothing else waits. A press counts when it's let go, and a reload starts no wait.
 - **After the window changes size,** there's only the usual margin below the case, unless the whole page fits in the window.
 

@@ -34,9 +34,10 @@ pub view Report(notice: Notice, line: Text?, stance: footing) {
   </p>
 }
 
-// How far up from its usual place the message has to go. It never leaves the window.
+// How far up from its usual place the message has to go. With no room above the line it stays, and
+// so leaves the line's name showing.
 fn lift_over(line: Rect?, usual: Rect) -> F64 {
   place = line else return 0.0
-  if not usual.overlaps(place) { return 0.0 }
+  if not usual.overlaps(place) or place.y < usual.height { return 0.0 }
   min(usual.y + usual.height + gap - place.y, usual.y)
 }

@@ -109,3 +109,13 @@ test "a message that has been lifted doesn't hide a line that the keyboard goes 
     expect not tab.bounding_box(css(":focus")).overlaps(tab.bounding_box(css(".report")))
   }
 }
+
+test "in a window too short for both, the message stays in view and leaves the arrow's name" {
+  set_time_limit(2m)
+  tab = open_window(320, 200, :mouse)
+  draw_arrows(tab, [(:worms, :van), (:worms, :gulls), (:gulls, :van)])
+  lower_to_foot(tab, 1, 200, 110)
+  _ = press_middle(tab, css("{line(1)} .turn"), :mouse)
+  said = tab.bounding_box(css(".report"))
+  expect said.y >= bottom(tab.bounding_box(css("{line(1)} b"))) and bottom(said) <= 200.0
+}
