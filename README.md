@@ -61,6 +61,8 @@ The proofs cover the game's rules, in site/src/rules. **The page itself is only 
 | The ending tells the truth | The arrows that it reveals are the ones that made the days. Each of yours is rightly marked as right, indirect, backwards or unfounded. Each star is won just when it's earned: the first by fewer days with gulls than both a ban and doing nothing, the second by a remedy that no other beats, the third by exactly the true arrows, and the fourth by winning the first with a remedy that's Shown. No fluke wins the fourth for a remedy that doesn't reach the gulls. | Which true arrows are dashed or marked "Missed", and most of the moral (see below) |
 | Your choices stay as you made them | You can't spend more than an airfield's budget. Buying, drawing, rubbing out and choosing a remedy each change nothing else in that game, and nothing in it changes once a remedy is chosen. | The prices, starting again, keeping each airfield's game apart, and play in two tabs |
 
+**The rules under "Under the player's hand"** are only tested, with a mouse, keys and emulated touch, and never on a real phone. The compiler checks just that every purchase goes through one function. That it refuses during the one-second wait is tested.
+
 **The moral** is the ending's sentence about the van. Its reason is checked against the season each time that it's worked out, and it's proved that a reason which passes means this:
 
 - "The gulls bring the van": forcing the gulls on gives more days with the van than forcing them off, and no chain leads from the van to the gulls.
@@ -93,7 +95,7 @@ That there's always a reason, and that it's the whole reason, is only tested, ag
 |-|-|
 | rules/ | The diagram, the world, the season, the counts, the standings, the case, the airfields and the ending's verdicts, with all of the claims and no views |
 | game.stet, pause.stet | The saved state, and the second in which nothing can be bought |
-| study/ | The log, the tables, the trials, your diagram and your case |
+| study/ | The log, the tables, the trials, your diagram, your case, and the foothold that keeps them still |
 | ending/ | The replay and the reveal |
 | scene/, parts/ | The picture of the airfield, and the chart, the board and the line about a pair that both screens use |
 
