@@ -1,5 +1,5 @@
 import test_tabs { BrowserTab, css, open_tab, role, wait }
-import ./helpers { choose_remedy, draw_arrow, has_arrow, marked_days, node, purse, run_trial }
+import ./helpers/play { choose_remedy, draw_arrow, has_arrow, marked_days, node, purse, run_trial }
 
 with test_tabs
 

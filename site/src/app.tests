@@ -1,5 +1,8 @@
 import test_tabs { BrowserTab, css, open_tab, role, wait }
-import ./helpers { choose_remedy, draw_arrow, has_arrow, marked_days, purse, run_trial, watch_week }
+import ./helpers/play {
+  choose_remedy, draw_arrow, has_arrow, marked_days, purse, run_trial, watch_week,
+}
+import ./helpers/window { open_window }
 import ./rules/airfield { airfield_numbered }
 import ./rules/factor { Factor, Setting }
 import ./rules/season { Week }
@@ -90,8 +93,7 @@ test "a saved game at a made-up airfield opens on the same days as ever" {
 }
 
 test "every screen fits a small phone" {
-  tab = open_tab("/")
-  tab.resize(360, 740)
+  tab = open_window(360, 740)
   run_trial(tab, :mowing, true)
   expect not tab.overflows_horizontally(css("html"))
   expect not tab.overflows_horizontally(css(".watched .counts"))
@@ -114,9 +116,8 @@ test "the longest case, its remedies and its ending fit the smallest phone" {
     `{"trial":{"factor":"` + factor + `","is_on":` + "{week % 2 == 0}" + "}}"
   })
 
-  tab = open_tab("/")
+  tab = open_window(320, 600)
   tab.store(:local, "gulls", save_with(trials.join(","), arrows.join(",")))
-  tab.resize(320, 600)
   expect purse(tab) == ["£0", "0"] and tab.count(css(".case .arrows li")) == 15
   expect tab.count(css(".case .arrows .remark")) == 10 and tab.count(css(".loose-ends li")) > 0
   expect not tab.overflows_horizontally(css("html, .case li, .finding"))
@@ -166,8 +167,7 @@ fn is_under_masthead(tab: BrowserTab, target: Str) -> Bool {
 }
 
 test "going back to the filter by keyboard doesn't leave it under the masthead" {
-  tab = open_tab("/")
-  tab.resize(390, 600)
+  tab = open_window(390, 600)
   tab.focus("Choose a remedy…")
   for _ in 0..7 { tab.press("shift+tab") }
   expect tab.is_focused("Count") and not is_under_masthead(tab, "Count")

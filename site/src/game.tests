@@ -1,7 +1,7 @@
 // Plays at random in two tabs, and compares the page with a plain account of the game.
 import random
 import test_tabs { BrowserTab, css, open_tab, role, wait }
-import ./helpers { choose_remedy, draw_arrow, has_arrow, marked_days, purse }
+import ./helpers/play { choose_remedy, draw_arrow, has_arrow, marked_days, purse }
 import ./rules/factor { Factor, Setting, settings }
 import ./rules/outcome { remedies }
 import ./rules/season { Entry }

@@ -1,5 +1,6 @@
-import test_tabs { BrowserTab, css, open_blank_tab, open_tab, role, wait }
-import ../helpers { choose_remedy, draw_arrow, marked_days, pictured, run_trial }
+import test_tabs { BrowserTab, css, open_tab, role, wait }
+import ../helpers/play { choose_remedy, draw_arrow, marked_days, pictured, run_trial }
+import ../helpers/window { open_window }
 import ../rules/factor { Factor }
 
 with test_tabs
@@ -95,9 +96,7 @@ test "the replay is of the season that was watched, and its figures agree with i
 }
 
 test "for someone who asks for less motion, the replay waits at its end" {
-  tab = open_blank_tab()
-  tab.set_reduced_motion(true)
-  tab.visit("/")
+  tab = open_window(1280, 800, wants_less_motion: true)
   choose_remedy(tab, "Sweep up the worms")
   expect headline(tab) == "Gull days fell from 108 to 11"
   expect tab.is_visible("Play")

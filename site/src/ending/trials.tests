@@ -1,5 +1,7 @@
 import test_tabs { BrowserTab, css, open_tab }
-import ../helpers { choose_remedy, draw_arrow, open_airfield, run_trial, run_trials, watch_week }
+import ../helpers/play {
+  choose_remedy, draw_arrow, open_airfield, run_trial, run_trials, watch_week,
+}
 
 with test_tabs
 

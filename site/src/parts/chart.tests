@@ -1,7 +1,8 @@
 // Picking a day on "The log" and on "Both logs", and scrolling past them.
 import random
 import test_tabs { BrowserTab, css, open_tab, wait }
-import ../helpers { choose_remedy, open_phone, scrolled, slide_finger }
+import ../helpers/play { choose_remedy }
+import ../helpers/window { open_window, scrolled, slide_finger }
 import ../rules/factor { Factor }
 
 with test_tabs
@@ -34,7 +35,7 @@ fn expect_to_scroll(tab: BrowserTab, date: Int, right: F64, down: F64) {
 
 test "swiping up past either chart scrolls the page, and leaves the day and the replay alone" {
   set_time_limit(2m)
-  tab = open_phone()
+  tab = open_window(390, 844, pointer: :finger)
   expect_to_scroll(tab, 17, 0, -150)
   expect tab.texts(css("figcaption b")) == ["Week 8, Sunday"]
 
@@ -52,7 +53,7 @@ test "swiping up past either chart scrolls the page, and leaves the day and the 
 type Screen = study | replay | ending
 
 fn open_screen(screen: Screen, width: Int, height: Int) -> BrowserTab {
-  tab = open_phone(width: width, height: height)
+  tab = open_window(width, height, pointer: :finger)
   if screen != :study { choose_remedy(tab, "Sweep up the worms") }
   if screen == :ending { tab.click("Skip to the end") }
   tab

@@ -1,5 +1,6 @@
 import test_tabs { BrowserTab, css, open_tab, role, wait }
-import ../helpers { marked_days, open_airfield, pictured, purse, run_trial, watch_week }
+import ../helpers/play { marked_days, open_airfield, pictured, purse, run_trial, watch_week }
+import ../helpers/window { open_window }
 import ../rules/factor { Factor }
 
 with test_tabs
@@ -194,8 +195,7 @@ test "the trials that can't be remedies say what they do" {
 }
 
 test "a gap's question mark shows on a small phone" {
-  tab = open_tab("/")
-  tab.resize(360, 740)
+  tab = open_window(360, 740)
   expect cells(tab, "watched", 5)[3] == "△ More?"
   expect not tab.overflows_horizontally(css(".watched tbody tr:nth-child(5) td:nth-child(4)"))
 }

@@ -1,5 +1,6 @@
 import test_tabs { BoundingBox, BrowserTab, css, open_tab, role, wait }
-import ../helpers { draw_arrow, open_airfield, run_trial, run_trials, watch_week }
+import ../helpers/play { draw_arrow, open_airfield, run_trial, run_trials, watch_week }
+import ../helpers/window { open_window }
 import ../rules/factor { Factor }
 
 with test_tabs
@@ -210,8 +211,7 @@ fn places(tab: BrowserTab) -> List<BoundingBox> { tab.bounding_boxes(css(".board
 test "lines that come and go move neither the diagram nor the buying buttons" {
   set_time_limit(2m)
   (width, height) = each((390, 844), (1280, 800), (1280, 1300))
-  tab = open_tab("/")
-  tab.resize(width, height)
+  tab = open_window(width, height)
   run_trial(tab, :worms, true)
   tab.click("Force off, £250")
   at_first = places(tab)
@@ -235,8 +235,7 @@ test "lines that come and go move neither the diagram nor the buying buttons" {
 test "rubbing out an arrow at the foot of the page leaves the diagram under the player's hand" {
   set_time_limit(2m)
   (width, height) = each((390, 844), (1280, 800))
-  tab = open_tab("/")
-  tab.resize(width, height)
+  tab = open_window(width, height)
   for effect in [Factor.gulls, Factor.worms, Factor.van] { draw_arrow(tab, :rain, effect) }
   expect_no_move(tab, () => tab.click("Rub out Rain → Worms"))
   expect_no_move(tab, () => tab.press_in("Rub out Rain → Van", "enter"))

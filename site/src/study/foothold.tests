@@ -1,9 +1,10 @@
 // What stays where it is in the window, as the study changes round it.
 import random
 import test_tabs { BoundingBox, BrowserTab, css, wait }
-import ../helpers {
-  Pointer, Spot, draw_arrows, middle_of, node, load_any_case, open_window, press_again, run_trial,
-  scroll_down, press_middle, scroll_to_foot, scrolled,
+import ../helpers/play { draw_arrows, load_any_case, node, run_trial }
+import ../helpers/window {
+  Pointer, Spot, middle_of, open_window, press_again, press_middle, scroll_down, scroll_to_foot,
+  scrolled,
 }
 
 with test_tabs
@@ -21,7 +22,7 @@ fn expect_to_stay(tab: BrowserTab, line: Int, spot: Spot) {
 test "a turn that gives a line above it a remark leaves its button in place for a second press" {
   set_time_limit(2m)
   (width, height, pointer) = each((390, 844, Pointer.finger), (1280, 800, Pointer.mouse))
-  tab = open_window(width, height, pointer)
+  tab = open_window(width, height, pointer: pointer)
   draw_arrows(tab, [(:worms, :van), (:rain, :worms), (:van, :gulls), (:worms, :gulls)])
   scroll_to_foot(tab)
   drawn = arrows(tab)
@@ -51,14 +52,14 @@ fn expect_two_presses_to_undo(tab: BrowserTab, line: Int, pointer: Pointer) {
 
 test "two presses on the last line of a small phone leave the arrows as drawn" {
   set_time_limit(2m)
-  tab = open_window(360, 740, :finger)
+  tab = open_window(360, 740, pointer: :finger)
   draw_arrows(tab, [(:rain, :van), (:rain, :worms), (:gulls, :van), (:gulls, :worms)])
   expect_two_presses_to_undo(tab, 4, :finger)
 }
 
 test "so do two presses that move two remarks, even if the whole page fits in the window" {
   set_time_limit(2m)
-  tab = open_window(1280, each(800, 1600), :mouse)
+  tab = open_window(1280, each(800, 1600))
   draw_arrows(tab, [(:worms, :van), (:mowing, :van), (:rain, :worms), (:van, :gulls)])
   draw_arrows(tab, [(:worms, :gulls), (:mowing, :gulls)])
   expect_two_presses_to_undo(tab, 4, :mouse)
@@ -73,7 +74,7 @@ test "any turn, made or refused, leaves its button where it was, and a second pr
   set_time_limit(2m)
   (width, height) = each(windows)
   var dice = random.new(width + height), made = 0
-  tab = open_window(width, height, :mouse)
+  tab = open_window(width, height)
   load_any_case(tab, edit dice, 9)
   for _ in 0..12 {
     line = dice.between(1, 9)
@@ -97,7 +98,7 @@ test "any turn, made or refused, leaves its button where it was, and a second pr
 test "the button also stays while a week plays between the two presses" {
   set_time_limit(2m)
   (width, height) = each((390, 844), (740, 360), (820, 2400))
-  tab = open_window(width, height, :mouse)
+  tab = open_window(width, height)
   draw_arrows(tab, [(:worms, :van), (:worms, :gulls), (:worms, :boats), (:rain, :mowing)])
   run_trial(tab, :worms, true)
   tab.click("Force off, £250")
@@ -117,7 +118,7 @@ fn places(tab: BrowserTab) -> List<BoundingBox> { tab.bounding_boxes(css(".board
 
 test "once the player draws or rubs out, it's the diagram and the buying buttons that stay again" {
   set_time_limit(2m)
-  tab = open_window(1280, 1100, :finger)
+  tab = open_window(1280, 1100, pointer: :finger)
   draw_arrows(tab, [(:worms, :van), (:gulls, :van), (:rain, :mowing)])
   scroll_to_foot(tab)
   tab.tap(turn_button(3))
@@ -137,7 +138,7 @@ test "once the player draws or rubs out, it's the diagram and the buying buttons
 
 test "room that was left above the arrows goes with the next change" {
   set_time_limit(2m)
-  tab = open_window(1280, 1600, :mouse)
+  tab = open_window(1280, 1600)
   draw_arrows(tab, [(:worms, :van), (:gulls, :van), (:worms, :gulls)])
   first_line = middle_of(tab, turn_button(1))
   spot = press_middle(tab, turn_button(2), :mouse)
@@ -157,7 +158,7 @@ fn room_below_case(tab: BrowserTab, window_height: Int) -> F64 {
 test "widening the window after an arrow is drawn or turned leaves the whole case in view" {
   set_time_limit(2m)
   (narrow, wide) = each(((640, 800), (1280, 800)), ((820, 1180), (1180, 820)))
-  tab = open_window(narrow.0, narrow.1, :mouse)
+  tab = open_window(narrow.0, narrow.1)
   scroll_to_foot(tab)
   draw_arrows(tab, [(:van, :gulls)])
   if each(false, true) { tab.click("Turn round Van → Gulls") }
@@ -175,7 +176,7 @@ test "widening the window after an arrow is drawn or turned leaves the whole cas
 test "after any change and then any resize, the page ends at the usual margin, or fits the window" {
   set_time_limit(2m)
   var dice = random.new(each(1..=3))
-  tab = open_window(390, 844, :mouse)
+  tab = open_window(390, 844)
   load_any_case(tab, edit dice, 12)
   var size = 1
   for _ in 0..8 {

@@ -1,9 +1,7 @@
 // The second in which nothing can be bought, after the page has changed under the player's hand.
 import test_tabs { BoundingBox, BrowserTab, css, open_tab, role, wait }
-import ../helpers {
-  Spot, choose_remedy, draw_arrows, open_window, press_again, press_middle, purse, run_trials,
-  scroll_to_foot,
-}
+import ../helpers/play { choose_remedy, draw_arrows, purse, run_trials }
+import ../helpers/window { Spot, open_window, press_again, press_middle, scroll_to_foot }
 
 with test_tabs
 
@@ -14,7 +12,7 @@ fn is_on_offer(tab: BrowserTab, spot: Spot) -> Bool {
 
 test "a slow second tap on a line of the case buys nothing, and a later one does" {
   set_time_limit(2m)
-  tab = open_window(390, 844, :finger)
+  tab = open_window(390, 844, pointer: :finger)
   run_trials(tab, :worms)
   draw_arrows(tab, [(:van, :gulls), (:worms, :gulls), (:rain, :worms)])
   scroll_to_foot(tab)
@@ -32,7 +30,7 @@ test "a slow second tap on a line of the case buys nothing, and a later one does
 
 test "a slow second click on the way to the next airfield buys nothing, and a reload ends the wait" {
   set_time_limit(2m)
-  tab = open_window(1366, 768, :mouse)
+  tab = open_window(1366, 768)
   choose_remedy(tab, "Sweep up the worms")
   tab.click("Skip to the end")
   scroll_to_foot(tab)

@@ -1,5 +1,6 @@
 import test_tabs { BrowserTab, css, open_tab, role, wait }
-import ../helpers { open_airfield, run_trial, run_trials, watch_week }
+import ../helpers/play { open_airfield, run_trial, run_trials, watch_week }
+import ../helpers/window { open_window }
 
 with test_tabs
 
@@ -116,8 +117,7 @@ fn is_clear_of_buttons(tab: BrowserTab, target: Str) -> Bool {
 test "both buttons stay in view on a phone while the remedies scroll, and cover none of them" {
   set_time_limit(2m)
   (width, height) = each((360, 740), (320, 480), (740, 360))
-  tab = open_tab("/")
-  tab.resize(width, height)
+  tab = open_window(width, height)
   run_trials(tab, :van)
   tab.click("Choose a remedy…")
   wait(1s)

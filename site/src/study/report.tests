@@ -1,14 +1,11 @@
 // Where the case puts what it says of a turn.
 import random
-import test_tabs { BoundingBox, BrowserTab, css, wait }
-import ../helpers {
-  draw_arrows, load_any_case, open_window, press_middle, run_trial, run_trials, scroll_down,
-}
+import test_tabs { BrowserTab, css, wait }
+import ../helpers/play { draw_arrows, load_any_case, run_trial, run_trials }
+import ../helpers/window { bottom, open_window, press_middle, scroll_down }
 import ../rules/factor { Factor }
 
 with test_tabs
-
-fn bottom(place: BoundingBox) -> F64 { place.y + place.height }
 
 // Lines are numbered from 1.
 fn line(number: Int) -> Text { ".arrows li:nth-child({number})" }
@@ -27,7 +24,7 @@ fn expect_clear_report(tab: BrowserTab, pressed: Int, window_height: Int) {
 
 test "with its button at the foot of a small phone, a turned or refused line can still be read" {
   set_time_limit(2m)
-  tab = open_window(360, 740, :finger)
+  tab = open_window(360, 740, pointer: :finger)
   draw_arrows(tab, [(:worms, :van), (:worms, :gulls), (:gulls, :van)])
   for (number, name, start) in [
     (1, "Worms → Van", "Couldn't turn Worms → Van round."),
@@ -48,7 +45,7 @@ test "whatever is turned, and wherever its line then goes, the message is in vie
   set_time_limit(2m)
   (width, height) = each(windows)
   var dice = random.new(width)
-  tab = open_window(width, height, :mouse)
+  tab = open_window(width, height)
   load_any_case(tab, edit dice, 13)
   for _ in 0..8 {
     number = dice.between(1, 13)
@@ -64,7 +61,7 @@ test "whatever is turned, and wherever its line then goes, the message is in vie
 test "the longest refusal is clear of the longest line, at every height in the window" {
   set_time_limit(2m)
   (width, height) = each(windows[..4].list())
-  tab = open_window(width, height, :mouse)
+  tab = open_window(width, height)
   run_trials(tab, :rain)
   draw_arrows(tab, [(:rain, :gulls)])
   draw_arrows(tab, List.filled_by(5, place => (Factor.all[place], Factor.all[place + 1])))
@@ -77,7 +74,7 @@ test "the longest refusal is clear of the longest line, at every height in the w
 
 test "the message keeps clear as a week plays, and as the window gets shorter" {
   set_time_limit(2m)
-  tab = open_window(360, 900, :mouse)
+  tab = open_window(360, 900)
   draw_arrows(tab, [(:gulls, :worms), (:worms, :van), (:rain, :boats), (:rain, :mowing)])
   run_trial(tab, :worms, true)
   lower_to_foot(tab, 1, 900, 120)
@@ -99,7 +96,7 @@ test "the message keeps clear as a week plays, and as the window gets shorter" {
 
 test "a message that has been lifted doesn't hide a line that the keyboard goes back to" {
   set_time_limit(2m)
-  tab = open_window(360, 740, :mouse)
+  tab = open_window(360, 740)
   draw_arrows(tab, [(:worms, :gulls), (:gulls, :van), (:worms, :van), (:rain, :boats)])
   lower_to_foot(tab, 3, 740, 60)
   _ = press_middle(tab, css("{line(3)} .turn"), :mouse)
@@ -112,7 +109,7 @@ test "a message that has been lifted doesn't hide a line that the keyboard goes 
 
 test "in a window too short for both, the message stays in view and leaves the arrow's name" {
   set_time_limit(2m)
-  tab = open_window(320, 200, :mouse)
+  tab = open_window(320, 200)
   draw_arrows(tab, [(:worms, :van), (:worms, :gulls), (:gulls, :van)])
   lower_to_foot(tab, 1, 200, 110)
   _ = press_middle(tab, css("{line(1)} .turn"), :mouse)

@@ -1,5 +1,6 @@
-import test_tabs { BrowserTab, css, open_blank_tab, open_tab }
-import ../helpers { draw_arrow, has_arrow, node }
+import test_tabs { BrowserTab, css, open_tab }
+import ../helpers/play { draw_arrow, has_arrow, node }
+import ../helpers/window { open_window }
 
 with test_tabs
 
@@ -62,8 +63,7 @@ test "picking the same factor twice draws nothing" {
 }
 
 test "a drag draws an arrow, and leaves nothing picked" {
-  tab = open_tab("/")
-  tab.resize(1280, 1200)
+  tab = open_window(1280, 1200)
   tab.click(node(:boats))
   tab.drag(node(:mowing), node(:van))
   expect has_arrow(tab, :mowing, :van) and arrow_count(tab) == 1
@@ -71,8 +71,7 @@ test "a drag draws an arrow, and leaves nothing picked" {
 }
 
 test "a drag that ends on nothing, or is given up, draws nothing" {
-  tab = open_tab("/")
-  tab.resize(1280, 1200)
+  tab = open_window(1280, 1200)
   tab.drag(node(:rain), css(".sketch h2"))
   expect arrow_count(tab) == 0
 
@@ -86,10 +85,7 @@ test "a drag that ends on nothing, or is given up, draws nothing" {
 }
 
 test "a finger can drag, and can tap" {
-  tab = open_blank_tab()
-  tab.add_touch_screen()
-  tab.resize(1280, 1200)
-  tab.visit("/")
+  tab = open_window(1280, 1200, pointer: :finger)
   tab.finger_down(node(:rain), 30, 30)
   tab.finger_move(node(:worms), 30, 30)
   tab.finger_up()

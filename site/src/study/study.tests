@@ -1,5 +1,5 @@
 import test_tabs { css, open_tab }
-import ../helpers { marked_days, pictured, run_trial }
+import ../helpers/play { marked_days, pictured, run_trial }
 import ../rules/airfield { Charted }
 import ../rules/factor { Factor }
 

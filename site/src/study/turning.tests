@@ -1,6 +1,7 @@
 // The case's "Turn round" buttons.
-import test_tabs { BoundingBox, BrowserTab, css, open_blank_tab, open_tab, role, wait }
-import ../helpers { choose_remedy, draw_arrow, has_arrow, marked_days, purse, run_trials }
+import test_tabs { BrowserTab, css, open_tab, role, wait }
+import ../helpers/play { choose_remedy, draw_arrow, has_arrow, marked_days, purse, run_trials }
+import ../helpers/window { bottom, open_window }
 import ../rules/factor { Factor }
 
 with test_tabs
@@ -142,9 +143,7 @@ test "a tab that hasn't yet heard of another's change turns only what's really t
 }
 
 test "a tap turns an arrow, and a double click turns it there and back" {
-  tab = open_blank_tab()
-  tab.add_touch_screen()
-  tab.visit("/")
+  tab = open_window(1280, 800, pointer: :finger)
   draw_arrow(tab, :van, :gulls)
   tab.tap("Turn round Van → Gulls")
   expect arrows(tab) == ["Gulls → Van Untested"]
@@ -171,11 +170,8 @@ fn expect_turn_in_view(tab: BrowserTab, button: Str, window_height: Int) {
   expect not tab.bounding_boxes(css(".turn")).any(other => other.overlaps(said))
 }
 
-fn bottom(place: BoundingBox) -> F64 { place.y + place.height }
-
 test "on a phone, an arrow is turned while a week plays, and the page says so without scrolling" {
-  tab = open_tab("/")
-  tab.resize(360, 740)
+  tab = open_window(360, 740)
   draw_arrow(tab, :van, :gulls)
   tab.click("Watch a week, £20")
   expect_turn_in_view(tab, "Turn round Van → Gulls", 740)
@@ -191,8 +187,7 @@ test "on a phone, an arrow is turned while a week plays, and the page says so wi
 test "what the case says is in view, even when the button is at the very foot of the window" {
   set_time_limit(2m)
   (width, height) = each((320, 480), (360, 740), (740, 360), (1280, 800))
-  tab = open_tab("/")
-  tab.resize(width, height)
+  tab = open_window(width, height)
   draw_arrow(tab, :rain, :gulls)
   for place in reverse 1..6 { draw_arrow(tab, Factor.all[place - 1], Factor.all[place]) }
 
@@ -216,8 +211,7 @@ test "what the case says is in view, even when the button is at the very foot of
 test "a turn that shortens the case at the foot of the page doesn't scroll it" {
   set_time_limit(2m)
   (width, height) = each((360, 740), (1280, 800))
-  tab = open_tab("/")
-  tab.resize(width, height)
+  tab = open_window(width, height)
   run_trials(tab, :worms)
   draw_arrow(tab, :gulls, :worms)
   draw_arrow(tab, :gulls, :van)

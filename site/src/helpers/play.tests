@@ -1,84 +1,15 @@
-// Steps and readings that the page tests share.
+// Steps of a game, and readings of the page, that the page tests share.
 import random
-import test_tabs { BrowserTab, css, open_blank_tab, open_tab, role, wait }
-import ./rules/factor { Factor }
-import ./rules/inquiry { trial_price }
-import ./words { on_or_off }
+import test_tabs { BrowserTab, css, open_tab, role, wait }
+import ../rules/factor { Factor }
+import ../rules/inquiry { trial_price }
+import ../words { on_or_off }
 
 pub fn open_airfield(number: Int) -> BrowserTab {
   tab = open_tab("/")
   tab.store(:local, "gulls", `{"current":` + "{number}" + "}")
   tab.reload()
   tab
-}
-
-pub fn open_phone(width: Int = 390, height: Int = 844) -> BrowserTab {
-  tab = open_blank_tab()
-  tab.add_touch_screen()
-  tab.resize(width, height)
-  tab.visit("/")
-  tab
-}
-
-// How far down the page the window is.
-pub fn scrolled(tab: BrowserTab) -> F64 { -tab.bounding_box(css("html")).y }
-
-pub fn scroll_down(tab: BrowserTab, pixels: F64) {
-  tab.scroll_by(css(".purse"), 0, pixels)
-  wait(50ms)
-}
-
-pub fn scroll_to_foot(tab: BrowserTab) { scroll_down(tab, 5000) }
-
-// A place in the window.
-pub data Spot { x: F64, y: F64 }
-
-pub fn middle_of(tab: BrowserTab, target: Str) -> Spot {
-  place = tab.bounding_box(target)
-  Spot { x: place.x + place.width / 2.0, y: place.y + place.height / 2.0 }
-}
-
-pub type Pointer = mouse | finger
-
-pub fn open_window(width: Int, height: Int, pointer: Pointer) -> BrowserTab {
-  if pointer == :finger { return open_phone(width: width, height: height) }
-  tab = open_tab("/")
-  tab.resize(width, height)
-  tab
-}
-
-// Presses the middle of the target, and returns where that was.
-pub fn press_middle(tab: BrowserTab, target: Str, pointer: Pointer) -> Spot {
-  spot = middle_of(tab, target)
-  if pointer == :finger {
-    tab.tap(target)
-  } else {
-    tab.hover(target)
-    press_again(tab, spot, pointer)
-  }
-
-  spot
-}
-
-// Presses whatever is now at the spot that was last pressed.
-pub fn press_again(tab: BrowserTab, spot: Spot, pointer: Pointer) {
-  match pointer {
-    :mouse => {
-      tab.pointer_down()
-      tab.pointer_up()
-    }
-    :finger => {
-      tab.finger_down(css("html"), spot.x, spot.y + scrolled(tab))
-      tab.finger_up()
-    }
-  }
-}
-
-// Puts a finger on a spot of the window, whatever is there, and slides it by so many pixels.
-pub fn slide_finger(tab: BrowserTab, x: F64, y: F64, right: F64, down: F64) {
-  on_page = y + scrolled(tab)
-  tab.finger_down(css("html"), x, on_page)
-  tab.finger_move(css("html"), x + right, on_page + down)
 }
 
 // Returns the factors that the scene matched by `selector` is showing.
