@@ -2,9 +2,10 @@ import test_tabs { BrowserTab, css, open_tab, role, wait }
 import ./helpers/play {
   choose_remedy, draw_arrow, has_arrow, marked_days, purse, run_trial, watch_week,
 }
+import ./helpers/saves { SavedGame, load_save, save_text, store_save, trial }
 import ./helpers/window { open_window }
 import ./rules/airfield { airfield_numbered }
-import ./rules/factor { Factor, Setting }
+import ./rules/factor { Factor }
 import ./rules/season { Week }
 
 with test_tabs
@@ -53,24 +54,17 @@ test "two tabs share one budget, and can't draw a loop between them" {
   }
 }
 
-fn save_with(bought: Str, sketch: Str) -> Text {
-  `{"inquiries":[[1,{"bought":[` + bought + `],"sketch":[` + sketch + `]}]]}`
-}
-
 test "a saved game that breaks the rules isn't loaded" {
-  trial = `{"trial":{"factor":"rain","is_on":true}}`
-  arrow = `{"from":"van","to":"gulls"}`
+  sound = SavedGame { bought: [trial(:rain, true)], arrows: [(:van, :gulls)] }
   tab = open_tab("/")
-  tab.store(:local, "gulls", save_with(trial, arrow))
-  tab.reload()
+  load_save(tab, save_text(game: sound))
   expect purse(tab) == ["£2,000", "17"] and tab.count(css(".alert")) == 0
 
-  looped = save_with(trial, arrow + `,{"from":"gulls","to":"van"}`)
-  overspent = save_with(List.filled(7, trial).join(","), arrow)
-  overrun = save_with(List.filled(19, `"watched"`).join(","), arrow)
-  for save in [looped, overspent, overrun] {
-    tab.store(:local, "gulls", save)
-    tab.reload()
+  looped = SavedGame { ..sound, arrows: [(:van, :gulls), (:gulls, :van)] }
+  overspent = SavedGame { ..sound, bought: List.filled(7, trial(:rain, true)) }
+  overrun = SavedGame { ..sound, bought: List.filled(19, Week.watched) }
+  for broken in [looped, overspent, overrun] {
+    load_save(tab, save_text(game: broken))
     expect purse(tab) == ["£2,400", "18"]
     expect tab.is_visible("Your saved game couldn't be read, so this is a fresh one.")
   }
@@ -79,15 +73,11 @@ test "a saved game that breaks the rules isn't loaded" {
 // The fingerprints in rules/airfield.tests are of native code, and the page runs as JavaScript.
 test "a saved game at a made-up airfield opens on the same days as ever" {
   number = each(4, 250, 999)
-  bought = `"bought":[{"trial":{"factor":"boats","is_on":false}},"watched"]`
-  sketch = `"sketch":[{"from":"rain","to":"gulls"}]`
-  save = `{"current":N,"inquiries":[[N,{` + "{bought},{sketch}" + `}]]}`
+  saved = SavedGame { bought: [trial(:boats, false), :watched], arrows: [(:rain, :gulls)] }
   tab = open_tab("/")
-  tab.store(:local, "gulls", save.replace("N", "{number}"))
-  tab.reload()
+  load_save(tab, save_text(game: saved, current: number))
 
-  trial = Week.trial(Setting { factor: :boats, is_on: false })
-  log = airfield_numbered(number).season.log(List.filled(8, Week.watched) + [trial, Week.watched])
+  log = airfield_numbered(number).season.log(List.filled(8, Week.watched) + saved.bought)
   expect marked_days(tab)[..70] == log.map(entry => Factor.all.filter(it => entry.day.has(it)))
   expect purse(tab) == ["£2,080", "16"] and has_arrow(tab, :rain, :gulls)
 }
@@ -107,17 +97,10 @@ test "every screen fits a small phone" {
 // Six factors can have 15 arrows, and trials of the van and the mowing can fill the season.
 test "the longest case, its remedies and its ending fit the smallest phone" {
   set_time_limit(2m)
-  arrows = Factor.all.flat_map(from => {
-    Factor.all[..Int(from)].map(to => `{"from":"` + from.name + `","to":"` + to.name + `"}`)
-  })
-
-  trials = List.filled_by(18, week => {
-    factor = if week < 12 { "mowing" } else { "van" }
-    `{"trial":{"factor":"` + factor + `","is_on":` + "{week % 2 == 0}" + "}}"
-  })
-
+  arrows = Factor.all.flat_map(from => Factor.all[..Int(from)].map(to => (from, to)))
+  bought = List.filled_by(18, week => trial(if week < 12 { :mowing } else { :van }, week % 2 == 0))
   tab = open_window(320, 600)
-  tab.store(:local, "gulls", save_with(trials.join(","), arrows.join(",")))
+  store_save(tab, save_text(game: SavedGame { bought, arrows }))
   expect purse(tab) == ["£0", "0"] and tab.count(css(".case .arrows li")) == 15
   expect tab.count(css(".case .arrows .remark")) == 10 and tab.count(css(".loose-ends li")) > 0
   expect not tab.overflows_horizontally(css("html, .case li, .finding"))
@@ -150,7 +133,7 @@ test "no table cuts a word or a figure short, at any width" {
   expect widths_that_cut_a_cell(tab) == []
 
   // A whole season of watching gives the longest figures.
-  tab.store(:local, "gulls", save_with(List.filled(18, `"watched"`).join(","), ""))
+  store_save(tab, save_text(game: SavedGame { bought: List.filled(18, Week.watched) }))
   for suspect in Factor.all {
     tab.click(role(:tab, suspect.label))
     expect widths_that_cut_a_cell(tab) == []

@@ -1,7 +1,6 @@
 import test_tabs { BrowserTab, css, open_tab }
-import ../helpers/play {
-  choose_remedy, draw_arrow, open_airfield, run_trial, run_trials, watch_week,
-}
+import ../helpers/play { choose_remedy, draw_arrow, run_trial, run_trials, watch_week }
+import ../helpers/saves { open_airfield }
 import ../rules/airfield { Charted }
 import ../rules/factor { Factor, Setting }
 

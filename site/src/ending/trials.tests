@@ -1,7 +1,6 @@
 import test_tabs { BrowserTab, css, open_tab }
-import ../helpers/play {
-  choose_remedy, draw_arrow, open_airfield, run_trial, run_trials, watch_week,
-}
+import ../helpers/play { choose_remedy, draw_arrow, run_trial, run_trials, watch_week }
+import ../helpers/saves { load_save, open_airfield }
 
 with test_tabs
 
@@ -83,8 +82,7 @@ const old_save = `{"current":1,"inquiries":[[1,{"bought":[`
 
 test "a game that was finished before the fourth star has it, and the same ending" {
   tab = open_tab("/")
-  tab.store(:local, "gulls", old_save)
-  tab.reload()
+  load_save(tab, old_save)
   tab.click("Skip to the end")
   expect_ending_after_mowing_and_worms(tab)
 }

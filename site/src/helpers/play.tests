@@ -1,16 +1,8 @@
 // Steps of a game, and readings of the page, that the page tests share.
-import random
-import test_tabs { BrowserTab, css, open_tab, role, wait }
+import test_tabs { BrowserTab, css, role, wait }
 import ../rules/factor { Factor }
 import ../rules/inquiry { trial_price }
 import ../words { on_or_off }
-
-pub fn open_airfield(number: Int) -> BrowserTab {
-  tab = open_tab("/")
-  tab.store(:local, "gulls", `{"current":` + "{number}" + "}")
-  tab.reload()
-  tab
-}
 
 // Returns the factors that the scene matched by `selector` is showing.
 pub fn pictured(tab: BrowserTab, selector: Str = ".scene") -> List<Factor> {
@@ -61,27 +53,6 @@ pub fn draw_arrow(tab: BrowserTab, from: Factor, to: Factor) {
 
 pub fn draw_arrows(tab: BrowserTab, arrows: [(Factor, Factor)]) {
   for (from, to) in arrows { draw_arrow(tab, from, to) }
-}
-
-// Gives Saltings a tangle of arrows, and trials of the worms and the gulls.
-pub fn load_any_case(tab: BrowserTab, edit dice: random.Rng, arrow_count: Size) {
-  var order = Factor.all[..].list()
-  dice.shuffle(edit order)
-  var arrows = List<Text>()
-  for place, to in order {
-    for from in order[..place] {
-      arrows.push(`{"from":"` + from.name + `","to":"` + to.name + `"}`)
-    }
-  }
-
-  dice.shuffle(edit arrows)
-  trials = ["worms", "gulls"].flat_map(name => {
-    [true, false].map(is_on => `{"trial":{"factor":"` + name + `","is_on":` + "{is_on}" + "}}")
-  })
-
-  game = `"bought":[` + trials.join(",") + `],"sketch":[` + arrows[..arrow_count].join(",") + "]"
-  tab.store(:local, "gulls", `{"inquiries":[[1,{` + game + `}]]}`)
-  tab.reload()
 }
 
 pub fn has_arrow(tab: BrowserTab, from: Factor, to: Factor) -> Bool {

@@ -1,5 +1,6 @@
 import test_tabs { BrowserTab, css, open_tab, role, wait }
-import ../helpers/play { marked_days, open_airfield, pictured, purse, run_trial, watch_week }
+import ../helpers/play { marked_days, pictured, purse, run_trial, watch_week }
+import ../helpers/saves { open_airfield }
 import ../helpers/window { open_window }
 import ../rules/factor { Factor }
 

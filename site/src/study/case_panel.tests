@@ -1,5 +1,6 @@
 import test_tabs { BoundingBox, BrowserTab, css, open_tab, role, wait }
-import ../helpers/play { draw_arrow, open_airfield, run_trial, run_trials, watch_week }
+import ../helpers/play { draw_arrow, run_trial, run_trials, watch_week }
+import ../helpers/saves { open_airfield }
 import ../helpers/window { open_window }
 import ../rules/factor { Factor }
 

@@ -1,7 +1,8 @@
 // What stays where it is in the window, as the study changes round it.
 import random
 import test_tabs { BoundingBox, BrowserTab, css, wait }
-import ../helpers/play { draw_arrows, load_any_case, node, run_trial }
+import ../helpers/play { draw_arrows, node, run_trial }
+import ../helpers/saves { load_any_case }
 import ../helpers/window {
   Pointer, Spot, middle_of, open_window, press_again, press_middle, scroll_down, scroll_to_foot,
   scrolled,

@@ -1,6 +1,7 @@
 // The second in which nothing can be bought, after the page has changed under the player's hand.
 import test_tabs { BoundingBox, BrowserTab, css, open_tab, role, wait }
 import ../helpers/play { choose_remedy, draw_arrows, purse, run_trials }
+import ../helpers/saves { save_text, store_save }
 import ../helpers/window { Spot, open_window, press_again, press_middle, scroll_to_foot }
 
 with test_tabs
@@ -85,7 +86,7 @@ fn bring_about(tab: BrowserTab, occasion: Occasion) {
     :keep_looking => tab.click("Keep looking")
     :escape_airfields | :escape_remedies => tab.press("escape")
     :decline_restart => for _ in 0..2 { tab.press("escape") }
-    :remedies_closed_by_other_tab => tab.store(:local, "gulls", `{"current":2}`)
+    :remedies_closed_by_other_tab => store_save(tab, save_text(current: 2))
   }
 }
 

@@ -1,5 +1,6 @@
 import test_tabs { BrowserTab, css, open_tab, role, wait }
-import ../helpers/play { open_airfield, run_trial, run_trials, watch_week }
+import ../helpers/play { run_trial, run_trials, watch_week }
+import ../helpers/saves { open_airfield }
 import ../helpers/window { open_window }
 
 with test_tabs

@@ -1,7 +1,8 @@
 // Where the case puts what it says of a turn.
 import random
 import test_tabs { BrowserTab, css, wait }
-import ../helpers/play { draw_arrows, load_any_case, run_trial, run_trials }
+import ../helpers/play { draw_arrows, run_trial, run_trials }
+import ../helpers/saves { load_any_case }
 import ../helpers/window { bottom, open_window, press_middle, scroll_down }
 import ../rules/factor { Factor }
 

@@ -1,6 +1,7 @@
 // The case's "Turn round" buttons.
 import test_tabs { BrowserTab, css, open_tab, role, wait }
 import ../helpers/play { choose_remedy, draw_arrow, has_arrow, marked_days, purse, run_trials }
+import ../helpers/saves { SavedGame, save_text, store_save }
 import ../helpers/window { bottom, open_window }
 import ../rules/factor { Factor }
 
@@ -123,10 +124,10 @@ test "neither the diagram nor the case goes on saying what the other has undone"
 
 test "a tab that hasn't yet heard of another's change turns only what's really there" {
   (elsewhere, left, reason) = each(
-    ("", "", "Another tab has changed it."),
-    (`{"from":"gulls","to":"van"}`, "Gulls → Van", "Another tab has changed it."),
+    (SavedGame {}, "", "Another tab has changed it."),
+    (SavedGame { arrows: [(:gulls, :van)] }, "Gulls → Van", "Another tab has changed it."),
     (
-      `{"from":"van","to":"gulls"},{"from":"van","to":"rain"},{"from":"rain","to":"gulls"}`,
+      SavedGame { arrows: [(:van, :gulls), (:van, :rain), (:rain, :gulls)] },
       "Van → Gulls, Van → Rain, Rain → Gulls",
       "Causes never form a loop, and that would make one: Gulls → Van → Rain → Gulls.",
     ),
@@ -134,8 +135,7 @@ test "a tab that hasn't yet heard of another's change turns only what's really t
 
   tab = open_tab("/")
   draw_arrow(tab, :van, :gulls)
-  save = `{"inquiries":[[1,{"bought":[],"sketch":[` + elsewhere + `]}]]}`
-  tab.store(:local, "gulls", save, is_heard: false)
+  store_save(tab, save_text(game: elsewhere), is_heard: false)
   tab.click("Turn round Van → Gulls")
   expect report(tab) == "Couldn't turn Van → Gulls round. {reason}"
   tab.reload()
