@@ -1,11 +1,11 @@
 import test_tabs { BrowserTab, css, open_tab, role, wait }
-import ./helpers/play { choose_remedy, draw_arrow, has_arrow, marked_days, node, purse, run_trial }
+import ./helpers/play {
+  choose_remedy, draw_arrow, finish, has_arrow, marked_days, node, open_list, purse, run_trial,
+}
 
 with test_tabs
 
 const number_field = "Or pick a number. A friend who picks it gets the same puzzle."
-
-fn open_list(tab: BrowserTab) { tab.click(css(".masthead button")) }
 
 fn place_name(tab: BrowserTab) -> Text { tab.texts(css(".masthead button")).join("") }
 
@@ -17,8 +17,7 @@ fn go_to_number(tab: BrowserTab, number: Str) {
 
 test "each airfield keeps its own progress, which the list shows" {
   tab = open_tab("/")
-  choose_remedy(tab, "Sweep up the worms")
-  tab.click("Skip to the end")
+  finish(tab, "Sweep up the worms")
   tab.click("On to the next airfield")
   expect place_name(tab) == "Herring Point"
   wait(1s)
@@ -57,8 +56,7 @@ test "a surprise is a made-up airfield" {
 test "the last airfield has no next one" {
   tab = open_tab("/")
   go_to_number(tab, "999")
-  choose_remedy(tab, "Ban the van")
-  tab.click("Skip to the end")
+  finish(tab, "Ban the van")
   expect tab.texts(css(".reveal > footer button")) == ["All airfields"]
 }
 

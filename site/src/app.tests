@@ -1,6 +1,6 @@
 import test_tabs { BrowserTab, css, open_tab, role, wait }
 import ./helpers/play {
-  choose_remedy, draw_arrow, has_arrow, marked_days, purse, run_trial, watch_week,
+  choose_remedy, draw_arrow, finish, has_arrow, marked_days, purse, run_trial, watch_week,
 }
 import ./helpers/saves { SavedGame, load_save, save_text, store_save, trial }
 import ./helpers/window { open_window }
@@ -88,8 +88,7 @@ test "every screen fits a small phone" {
   expect not tab.overflows_horizontally(css("html"))
   expect not tab.overflows_horizontally(css(".watched .counts"))
 
-  choose_remedy(tab, "Ban the van")
-  tab.click("Skip to the end")
+  finish(tab, "Ban the van")
   expect not tab.overflows_horizontally(css("html"))
   expect not tab.overflows_horizontally(css(".league > div"))
 }
@@ -139,8 +138,7 @@ test "no table cuts a word or a figure short, at any width" {
     expect widths_that_cut_a_cell(tab) == []
   }
 
-  choose_remedy(tab, "Ban the van")
-  tab.click("Skip to the end")
+  finish(tab, "Ban the van")
   expect widths_that_cut_a_cell(tab) == []
 }
 
@@ -178,8 +176,7 @@ test "whatever has the keyboard's focus can be seen, on both screens and in wind
     expect controls_under_masthead(tab, "Turn round Rain → Boats") == []
   }
 
-  choose_remedy(tab, "Ban the van")
-  tab.click("Skip to the end")
+  finish(tab, "Ban the van")
   for (width, height) in windows {
     tab.resize(width, height)
     expect controls_under_masthead(tab, "On to the next airfield") == []

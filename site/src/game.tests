@@ -1,7 +1,8 @@
 // Plays at random in two tabs, and compares the page with a plain account of the game.
 import random
 import test_tabs { BrowserTab, css, open_tab, role, wait }
-import ./helpers/play { choose_remedy, draw_arrow, has_arrow, marked_days, purse }
+import ./helpers/play { choose_remedy, draw_arrow, has_arrow, marked_days, open_list, purse }
+import ./helpers/your_case { arrow_names }
 import ./rules/factor { Factor, Setting, settings }
 import ./rules/outcome { remedies }
 import ./rules/season { Entry }
@@ -107,7 +108,7 @@ fn standing_of(days: [Entry], pair: Arrow) -> Text {
 }
 
 fn expect_case(tab: BrowserTab, days: [Entry], arrows: [Arrow]) {
-  expect tab.texts(css(".case .arrows b")) == arrows.map(describe_arrow)
+  expect arrow_names(tab) == arrows.map(describe_arrow)
   expect tab.texts(css(".case .arrows .standing")) == arrows.map(arrow => standing_of(days, arrow))
 
   unjoined = Factor.all
@@ -128,12 +129,12 @@ fn play(moves: [Move]) {
       :change_tab => in_use = 1 - in_use
       :reload => tab.reload()
       :travel(destination) => {
-        tab.click(css(".masthead button"))
+        open_list(tab)
         tab.click(css(".airfields li:nth-child({destination}) .choice"))
         place = destination
       }
       :restart => if notebooks[place - 1] != Notebook {} {
-        tab.click(css(".masthead button"))
+        open_list(tab)
         tab.click("Start {airfield_numbered(place).name} again")
         tab.click("Start again")
         notebooks[place - 1] = Notebook {}

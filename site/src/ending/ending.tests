@@ -1,5 +1,5 @@
 import test_tabs { BrowserTab, css, open_tab, role, wait }
-import ../helpers/play { choose_remedy, draw_arrow, marked_days, pictured, run_trial }
+import ../helpers/play { choose_remedy, draw_arrow, finish, marked_days, pictured, run_trial }
 import ../helpers/window { open_window }
 import ../rules/factor { Factor }
 
@@ -62,8 +62,7 @@ test "the replay plays by itself, can be paused, and ends with the result" {
 
 test "a remedy that backfires says so" {
   tab = open_tab("/")
-  choose_remedy(tab, "Scatter worms")
-  tab.click("Skip to the end")
+  finish(tab, "Scatter worms")
   expect headline(tab).starts_with("Gull days rose from 108 to ")
 }
 
@@ -71,8 +70,7 @@ test "the replay is of the season that was watched, and its figures agree with i
   tab = open_tab("/")
   run_trial(tab, :rain, true)
   watched = marked_days(tab)
-  choose_remedy(tab, "Sweep up the worms")
-  tab.click("Skip to the end")
+  finish(tab, "Sweep up the worms")
 
   (untouched, remedied) = (lane(tab, "untouched"), lane(tab, "remedied"))
   expect untouched[..56] == watched[..56]

@@ -1,16 +1,10 @@
 import test_tabs { BrowserTab, css, open_tab }
-import ../helpers/play { choose_remedy, draw_arrow, run_trial, run_trials, watch_week }
+import ../helpers/play { draw_arrow, finish, run_trial, run_trials, watch_week }
 import ../helpers/saves { open_airfield }
 import ../rules/airfield { Charted }
 import ../rules/factor { Factor, Setting }
 
 with test_tabs
-
-fn finish(tab: BrowserTab, measure: Str) {
-  choose_remedy(tab, measure)
-  expect tab.count(css(".truth")) == 0
-  tab.click("Skip to the end")
-}
 
 fn gull_days_with(factor: Factor, is_on: Bool) -> Int {
   Charted.saltings.airfield().season.replay(Setting { factor, is_on }).count(day => day.has(:gulls))

@@ -1,14 +1,8 @@
 import test_tabs { BrowserTab, css, open_tab }
-import ../helpers/play { choose_remedy, draw_arrow, run_trial, run_trials, watch_week }
+import ../helpers/play { draw_arrow, finish, run_trial, run_trials, watch_week }
 import ../helpers/saves { load_save, open_airfield }
 
 with test_tabs
-
-fn finish(tab: BrowserTab, measure: Str) {
-  choose_remedy(tab, measure)
-  expect tab.count(css(".told")) == 0
-  tab.click("Skip to the end")
-}
 
 fn chosen(tab: BrowserTab) -> Text { tab.texts(css(".told .chosen")).join("") }
 

@@ -59,8 +59,20 @@ pub fn has_arrow(tab: BrowserTab, from: Factor, to: Factor) -> Bool {
   tab.count(css(".drawn[aria-label='Rub out {from.label} → {to.label}']")) == 1
 }
 
+// What it says under the diagram.
+pub fn hint(tab: BrowserTab) -> Text { tab.texts(css(".sketch [role=status]")).join("") }
+
 pub fn choose_remedy(tab: BrowserTab, measure: Str) {
   tab.click("Choose a remedy…")
   tab.click(role(:radio, measure))
   tab.click("Replay the season")
 }
+
+// Chooses the remedy, and skips its replay. Nothing is revealed before the replay's end.
+pub fn finish(tab: BrowserTab, measure: Str) {
+  choose_remedy(tab, measure)
+  expect tab.count(css(".truth, .told")) == 0
+  tab.click("Skip to the end")
+}
+
+pub fn open_list(tab: BrowserTab) { tab.click(css(".masthead button")) }

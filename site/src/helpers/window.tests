@@ -70,3 +70,13 @@ pub fn slide_finger(tab: BrowserTab, x: F64, y: F64, right: F64, down: F64) {
   tab.finger_down(css("html"), x, on_page)
   tab.finger_move(css("html"), x + right, on_page + down)
 }
+
+// Where the diagram and the buying buttons are.
+pub fn places(tab: BrowserTab) -> List<BoundingBox> {
+  tab.bounding_boxes(css(".board, .offer button"))
+}
+
+pub fn is_in_view(tab: BrowserTab, selector: Str, window_height: Int) -> Bool {
+  (place, masthead) = (tab.bounding_box(css(selector)), tab.bounding_box(css(".masthead")))
+  place.y >= bottom(masthead) and bottom(place) <= F64(window_height) + 1.0
+}

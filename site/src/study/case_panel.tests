@@ -1,18 +1,11 @@
-import test_tabs { BoundingBox, BrowserTab, css, open_tab, role, wait }
+import test_tabs { BrowserTab, css, open_tab, role, wait }
 import ../helpers/play { draw_arrow, run_trial, run_trials, watch_week }
 import ../helpers/saves { open_airfield }
-import ../helpers/window { open_window }
+import ../helpers/window { is_in_view, open_window, places }
+import ../helpers/your_case { arrow_lines, gulls_to_van, loose_ends, worms_to_gulls, worms_to_van }
 import ../rules/factor { Factor }
 
 with test_tabs
-
-fn arrows(tab: BrowserTab) -> List<Text> { tab.texts(css(".case .arrows .line")) }
-
-fn loose_ends(tab: BrowserTab) -> List<Text> { tab.texts(css(".case .loose-ends li")) }
-
-const worms_to_gulls = "Worms → Gulls Shown more, 7 of 7 on, 0 of 7 off"
-const worms_to_van = "Worms → Van Hinted more, 4 of 7 on, 0 of 7 off"
-const gulls_to_van = "Gulls → Van Shown more, 7 of 7 on, 1 of 7 off"
 
 test "an empty list says so, and the case warns of what a trial can't tell" {
   tab = open_tab("/")
@@ -33,7 +26,7 @@ test "watched days test no arrow, and leave no loose ends" {
   for _ in 0..2 { watch_week(tab) }
   draw_arrow(tab, :van, :gulls)
   expect tab.texts(css(".watched tbody tr:nth-child(1) td:nth-child(4)")) == ["▲ More"]
-  expect arrows(tab) == ["Van → Gulls Untested"] and loose_ends(tab) == []
+  expect arrow_lines(tab) == ["Van → Gulls Untested"] and loose_ends(tab) == []
 }
 
 test "a loose end is tied by any chain of arrows, and comes back when the chain is broken" {
@@ -44,11 +37,11 @@ test "a loose end is tied by any chain of arrows, and comes back when the chain 
   expect loose_ends(tab) == [worms_to_gulls, worms_to_van]
 
   draw_arrow(tab, :worms, :gulls)
-  expect arrows(tab) == [worms_to_gulls] and loose_ends(tab) == [worms_to_van]
+  expect arrow_lines(tab) == [worms_to_gulls] and loose_ends(tab) == [worms_to_van]
   draw_arrow(tab, :gulls, :van)
-  expect arrows(tab) == [worms_to_gulls, "Gulls → Van Untested"] and loose_ends(tab) == []
+  expect arrow_lines(tab) == [worms_to_gulls, "Gulls → Van Untested"] and loose_ends(tab) == []
   tab.click("Rub out Worms → Gulls")
-  expect arrows(tab) == ["Gulls → Van Untested"]
+  expect arrow_lines(tab) == ["Gulls → Van Untested"]
   expect loose_ends(tab) == [worms_to_gulls, worms_to_van]
 }
 
@@ -64,7 +57,7 @@ test "a loose end says when the diagram has it the other way round, and Count ch
   ]
   expect loose_ends(tab) == expected
   tab.type("Count", "only days with rain")
-  expect loose_ends(tab) == expected and arrows(tab) == ["Van → Gulls Untested"]
+  expect loose_ends(tab) == expected and arrow_lines(tab) == ["Van → Gulls Untested"]
 
   tab.click("Rub out Van → Gulls")
   draw_arrow(tab, :van, :boats)
@@ -80,7 +73,7 @@ test "an arrow may not be direct if the others also lead to its effect" {
   draw_arrow(tab, :worms, :gulls)
   draw_arrow(tab, :gulls, :van)
   draw_arrow(tab, :worms, :van)
-  expect arrows(tab) == [
+  expect arrow_lines(tab) == [
     worms_to_gulls,
     gulls_to_van,
     "{worms_to_van} It may not be direct, as you also have Worms → Gulls → Van.",
@@ -95,7 +88,7 @@ test "loose ends of one standing run as the tabs do, and an arrow that isn't sho
   expect tab.texts(css(".loose-ends b")) == ["Worms → Van", "Worms → Gulls"]
   expect tab.texts(css(".loose-ends .standing")) == ["Shown", "Shown"]
   draw_arrow(tab, :mowing, :worms)
-  expect arrows(tab) == ["Mowing → Worms Not shown 6 of 7 on, 5 of 7 off"]
+  expect arrow_lines(tab) == ["Mowing → Worms Not shown 6 of 7 on, 5 of 7 off"]
 }
 
 test "a cause that makes its effect rarer is a loose end too" {
@@ -138,7 +131,7 @@ test "on each day that a week plays, both lists agree with the forced table" {
     wait(160ms)
     for day in ["Monday", "Tuesday", "Wednesday", "Thursday", "Friday", "Saturday", "Sunday"] {
       expect tab.texts(css("figcaption b"))[0].ends_with(day)
-      expect arrows(tab) == [line_from_table(tab, :van, :boats)]
+      expect arrow_lines(tab) == [line_from_table(tab, :van, :boats)]
       others = [Factor.rain, Factor.mowing, Factor.worms, Factor.gulls].map(
         effect => line_from_table(tab, :van, effect)
       )
@@ -175,11 +168,6 @@ test "pressing a line shows its cause's tables with all days counted, by pointer
   expect_tables_of(tab, :van)
 }
 
-fn is_in_view(tab: BrowserTab, selector: Str, window_height: Int) -> Bool {
-  (place, masthead) = (tab.bounding_box(css(selector)), tab.bounding_box(css(".masthead")))
-  place.y >= masthead.y + masthead.height and place.y + place.height <= F64(window_height) + 1.0
-}
-
 test "pressing a line scrolls to the forced table, and to the watched one too if there's room" {
   set_time_limit(2m)
   tab = open_tab("/")
@@ -205,8 +193,6 @@ test "the focus stays in the panel when its line goes" {
   wait(1s)
   expect tab.is_focused(role(:region, "Your case"))
 }
-
-fn places(tab: BrowserTab) -> List<BoundingBox> { tab.bounding_boxes(css(".board, .offer button")) }
 
 // At the foot of the page, a panel that got shorter would pull all that's above it down the window.
 test "lines that come and go move neither the diagram nor the buying buttons" {

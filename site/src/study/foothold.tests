@@ -1,19 +1,15 @@
 // What stays where it is in the window, as the study changes round it.
 import random
-import test_tabs { BoundingBox, BrowserTab, css, wait }
+import test_tabs { BrowserTab, css, wait }
 import ../helpers/play { draw_arrows, node, run_trial }
 import ../helpers/saves { load_any_case }
 import ../helpers/window {
-  Pointer, Spot, middle_of, open_window, press_again, press_middle, scroll_down, scroll_to_foot,
-  scrolled,
+  Pointer, Spot, middle_of, open_window, places, press_again, press_middle, scroll_down,
+  scroll_to_foot, scrolled,
 }
+import ../helpers/your_case { arrow_names, turn_button, turn_message }
 
 with test_tabs
-
-fn arrows(tab: BrowserTab) -> List<Text> { tab.texts(css(".case .arrows b")) }
-
-// Lines are numbered from 1.
-fn turn_button(line: Int) -> Text { css(".arrows li:nth-child({line}) .turn") }
 
 fn expect_to_stay(tab: BrowserTab, line: Int, spot: Spot) {
   now = middle_of(tab, turn_button(line))
@@ -26,29 +22,29 @@ test "a turn that gives a line above it a remark leaves its button in place for 
   tab = open_window(width, height, pointer: pointer)
   draw_arrows(tab, [(:worms, :van), (:rain, :worms), (:van, :gulls), (:worms, :gulls)])
   scroll_to_foot(tab)
-  drawn = arrows(tab)
+  drawn = arrow_names(tab)
   for pause in [700ms, 10s] {
     spot = press_middle(tab, "Turn round Van → Gulls", pointer)
-    expect arrows(tab)[2] == "Gulls → Van"
+    expect arrow_names(tab)[2] == "Gulls → Van"
     expect tab.texts(css(".arrows li:first-child .remark"))
       == ["It may not be direct, as you also have Worms → Gulls → Van."]
     expect_to_stay(tab, 3, spot)
 
     wait(pause)
     press_again(tab, spot, pointer)
-    expect arrows(tab) == drawn and tab.texts(css(".report")) == ["Turned Gulls → Van round."]
+    expect arrow_names(tab) == drawn and turn_message(tab) == "Turned Gulls → Van round."
     wait(1s)
   }
 }
 
 fn expect_two_presses_to_undo(tab: BrowserTab, line: Int, pointer: Pointer) {
   scroll_to_foot(tab)
-  drawn = arrows(tab)
+  drawn = arrow_names(tab)
   spot = press_middle(tab, turn_button(line), pointer)
-  expect arrows(tab) != drawn
+  expect arrow_names(tab) != drawn
   wait(700ms)
   press_again(tab, spot, pointer)
-  expect arrows(tab) == drawn
+  expect arrow_names(tab) == drawn
 }
 
 test "two presses on the last line of a small phone leave the arrows as drawn" {
@@ -80,16 +76,16 @@ test "any turn, made or refused, leaves its button where it was, and a second pr
   for _ in 0..12 {
     line = dice.between(1, 9)
     scroll_down(tab, middle_of(tab, turn_button(line)).y - F64(dice.between(80, height - 20)))
-    drawn = arrows(tab)
+    drawn = arrow_names(tab)
     spot = press_middle(tab, turn_button(line), :mouse)
     for press in 1..=dice.between(2, 3) {
       if press > 1 { press_again(tab, spot, :mouse) }
       wait(Duration.from_ms(dice.below(300)))
       expect_to_stay(tab, line, spot)
-      if press == 2 { expect arrows(tab) == drawn }
+      if press == 2 { expect arrow_names(tab) == drawn }
     }
 
-    if arrows(tab) != drawn { made += 1 }
+    if arrow_names(tab) != drawn { made += 1 }
   }
 
   expect made > 0
@@ -104,7 +100,7 @@ test "the button also stays while a week plays between the two presses" {
   run_trial(tab, :worms, true)
   tab.click("Force off, £250")
   scroll_to_foot(tab)
-  drawn = arrows(tab)
+  drawn = arrow_names(tab)
   spot = press_middle(tab, turn_button(4), :mouse)
   for _ in 0..8 {
     wait(320ms)
@@ -112,10 +108,8 @@ test "the button also stays while a week plays between the two presses" {
   }
 
   press_again(tab, spot, :mouse)
-  expect arrows(tab) == drawn
+  expect arrow_names(tab) == drawn
 }
-
-fn places(tab: BrowserTab) -> List<BoundingBox> { tab.bounding_boxes(css(".board, .offer button")) }
 
 test "once the player draws or rubs out, it's the diagram and the buying buttons that stay again" {
   set_time_limit(2m)
@@ -181,10 +175,10 @@ test "after any change and then any resize, the page ends at the usual margin, o
   load_any_case(tab, edit dice, 12)
   var size = 1
   for _ in 0..8 {
-    line = dice.below(arrows(tab).size)
+    line = dice.below(arrow_names(tab).size)
     scroll_to_foot(tab)
     match dice.below(3) {
-      0 => tab.press_in("Rub out {arrows(tab)[line]}", "enter")
+      0 => tab.press_in("Rub out {arrow_names(tab)[line]}", "enter")
       1 => tab.click(turn_button(line + 1))
       else => tab.press_in("Watch a week, £20", "enter")
     }

@@ -1,8 +1,9 @@
 // The second in which nothing can be bought, after the page has changed under the player's hand.
 import test_tabs { BoundingBox, BrowserTab, css, open_tab, role, wait }
-import ../helpers/play { choose_remedy, draw_arrows, purse, run_trials }
+import ../helpers/play { choose_remedy, draw_arrows, finish, open_list, purse, run_trials }
 import ../helpers/saves { save_text, store_save }
 import ../helpers/window { Spot, open_window, press_again, press_middle, scroll_to_foot }
+import ../helpers/your_case { arrow_names }
 
 with test_tabs
 
@@ -32,8 +33,7 @@ test "a slow second tap on a line of the case buys nothing, and a later one does
 test "a slow second click on the way to the next airfield buys nothing, and a reload ends the wait" {
   set_time_limit(2m)
   tab = open_window(1366, 768)
-  choose_remedy(tab, "Sweep up the worms")
-  tab.click("Skip to the end")
+  finish(tab, "Sweep up the worms")
   scroll_to_foot(tab)
   spot = press_middle(tab, "On to the next airfield", :mouse)
   wait(600ms)
@@ -59,8 +59,6 @@ type Occasion =
   | keep_looking
   | escape_remedies
   | remedies_closed_by_other_tab
-
-fn open_list(tab: BrowserTab) { tab.click(css(".masthead button")) }
 
 // The wait is counted from the last step, and not from the one that opened a dialog.
 fn bring_about(tab: BrowserTab, occasion: Occasion) {
@@ -139,7 +137,7 @@ test "nothing else waits, and nor does another tab" {
   tab.click("Turn round Van → Gulls")
   other.click("Watch a week, £20")
   expect tab.is_disabled("Force on, £400") and purse(tab) == ["£1,880", "15"]
-  expect tab.texts(css(".arrows b")) == ["Gulls → Van", "Rain → Boats"]
+  expect arrow_names(tab) == ["Gulls → Van", "Rain → Boats"]
   choose_remedy(tab, "Ban the van")
   expect tab.is_visible("The same season, twice")
 }

@@ -4,23 +4,22 @@ import test_tabs { BrowserTab, css, wait }
 import ../helpers/play { draw_arrows, run_trial, run_trials }
 import ../helpers/saves { load_any_case }
 import ../helpers/window { bottom, open_window, press_middle, scroll_down }
+import ../helpers/your_case { arrow_names, line_selector, turn_button, turn_message }
 import ../rules/factor { Factor }
 
 with test_tabs
 
-// Lines are numbered from 1.
-fn line(number: Int) -> Text { ".arrows li:nth-child({number})" }
-
 // Scrolls until the line's button is `room` pixels above the foot of the window, if it can.
 fn lower_to_foot(tab: BrowserTab, number: Int, window_height: Int, room: Int) {
-  button = tab.bounding_box(css("{line(number)} .turn"))
+  button = tab.bounding_box(turn_button(number))
   scroll_down(tab, bottom(button) - F64(window_height - room))
 }
 
 fn expect_clear_report(tab: BrowserTab, pressed: Int, window_height: Int) {
   said = tab.bounding_box(css(".report"))
   expect said.y >= 0.0 and bottom(said) <= F64(window_height)
-  expect not tab.bounding_boxes(css("{line(pressed)}, .turn")).any(other => other.overlaps(said))
+  expect not tab.bounding_boxes(css("{line_selector(pressed)}, .turn"))
+    .any(other => other.overlaps(said))
 }
 
 test "with its button at the foot of a small phone, a turned or refused line can still be read" {
@@ -32,10 +31,10 @@ test "with its button at the foot of a small phone, a turned or refused line can
     (3, "Van → Gulls", "Turned Gulls → Van round."),
   ] {
     lower_to_foot(tab, number, 740, 2)
-    _ = press_middle(tab, css("{line(number)} .turn"), :finger)
-    expect tab.texts(css(".report"))[0].starts_with(start)
-    expect tab.texts(css("{line(number)} b")) == [name]
-    expect 700.0 < bottom(tab.bounding_box(css("{line(number)} b"))) <= 740.0
+    _ = press_middle(tab, turn_button(number), :finger)
+    expect turn_message(tab).starts_with(start)
+    expect arrow_names(tab)[number - 1] == name
+    expect 700.0 < bottom(tab.bounding_box(css("{line_selector(number)} b"))) <= 740.0
     expect_clear_report(tab, number, 740)
   }
 }
@@ -51,7 +50,7 @@ test "whatever is turned, and wherever its line then goes, the message is in vie
   for _ in 0..8 {
     number = dice.between(1, 13)
     lower_to_foot(tab, number, height, dice.between(1, 150))
-    _ = press_middle(tab, css("{line(number)} .turn"), :mouse)
+    _ = press_middle(tab, turn_button(number), :mouse)
     expect_clear_report(tab, number, height)
     lower_to_foot(tab, number, height, dice.between(1, height - 100))
     expect_clear_report(tab, number, height)
@@ -88,7 +87,7 @@ test "the message keeps clear as a week plays, and as the window gets shorter" {
 
   tab.click("Force off, £250")
   lower_to_foot(tab, 2, 790, 80)
-  for _ in 0..2 { _ = press_middle(tab, css("{line(2)} .turn"), :mouse) }
+  for _ in 0..2 { _ = press_middle(tab, turn_button(2), :mouse) }
   for _ in 0..8 {
     wait(320ms)
     expect_clear_report(tab, 2, 790)
@@ -100,7 +99,7 @@ test "a message that has been lifted doesn't hide a line that the keyboard goes 
   tab = open_window(360, 740)
   draw_arrows(tab, [(:worms, :gulls), (:gulls, :van), (:worms, :van), (:rain, :boats)])
   lower_to_foot(tab, 3, 740, 60)
-  _ = press_middle(tab, css("{line(3)} .turn"), :mouse)
+  _ = press_middle(tab, turn_button(3), :mouse)
   for _ in 0..5 {
     tab.press("shift+tab")
     wait(50ms)
@@ -113,7 +112,7 @@ test "in a window too short for both, the message stays in view and leaves the a
   tab = open_window(320, 200)
   draw_arrows(tab, [(:worms, :van), (:worms, :gulls), (:gulls, :van)])
   lower_to_foot(tab, 1, 200, 110)
-  _ = press_middle(tab, css("{line(1)} .turn"), :mouse)
+  _ = press_middle(tab, turn_button(1), :mouse)
   said = tab.bounding_box(css(".report"))
-  expect said.y >= bottom(tab.bounding_box(css("{line(1)} b"))) and bottom(said) <= 200.0
+  expect said.y >= bottom(tab.bounding_box(css("{line_selector(1)} b"))) and bottom(said) <= 200.0
 }

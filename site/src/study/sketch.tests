@@ -1,10 +1,8 @@
 import test_tabs { BrowserTab, css, open_tab }
-import ../helpers/play { draw_arrow, has_arrow, node }
+import ../helpers/play { draw_arrow, has_arrow, hint, node }
 import ../helpers/window { open_window }
 
 with test_tabs
-
-fn status(tab: BrowserTab) -> Text { tab.texts(css(".sketch [role=status]")).join("") }
 
 fn arrow_count(tab: BrowserTab) -> Int { tab.count(css(".sketch .shaft")) }
 
@@ -12,10 +10,10 @@ test "picking a cause and then an effect draws an arrow, and says what it predic
   tab = open_tab("/")
   draw_arrow(tab, :worms, :gulls)
   tab.click(node(:rain))
-  expect status(tab) == "Now pick something that the rain can change directly."
+  expect hint(tab) == "Now pick something that the rain can change directly."
   tab.click(node(:worms))
   expect has_arrow(tab, :rain, :worms) and has_arrow(tab, :worms, :gulls)
-  expect status(tab).starts_with("If you're right, forcing the rain would reach worms and gulls.")
+  expect hint(tab).starts_with("If you're right, forcing the rain would reach worms and gulls.")
 }
 
 test "an arrow's head is at its effect" {
@@ -29,10 +27,10 @@ test "a loop is refused and spelled out, and so is an arrow that's already there
   draw_arrow(tab, :worms, :gulls)
   draw_arrow(tab, :gulls, :van)
   draw_arrow(tab, :van, :worms)
-  expect status(tab)
+  expect hint(tab)
     == "Causes never form a loop, and that would make one: Van → Worms → Gulls → Van."
   draw_arrow(tab, :gulls, :van)
-  expect status(tab) == "You already have Gulls → Van."
+  expect hint(tab) == "You already have Gulls → Van."
   expect arrow_count(tab) == 2
 }
 
@@ -40,7 +38,7 @@ test "an arrow can be rubbed out, and then drawn the other way" {
   tab = open_tab("/")
   draw_arrow(tab, :van, :gulls)
   tab.click("Rub out Van → Gulls")
-  expect status(tab) == "Rubbed out Van → Gulls."
+  expect hint(tab) == "Rubbed out Van → Gulls."
   draw_arrow(tab, :gulls, :van)
   expect has_arrow(tab, :gulls, :van) and arrow_count(tab) == 1
 }

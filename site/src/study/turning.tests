@@ -1,21 +1,14 @@
 // The case's "Turn round" buttons.
 import test_tabs { BrowserTab, css, open_tab, role, wait }
-import ../helpers/play { choose_remedy, draw_arrow, has_arrow, marked_days, purse, run_trials }
+import ../helpers/play { draw_arrow, finish, has_arrow, hint, marked_days, purse, run_trials }
 import ../helpers/saves { SavedGame, save_text, store_save }
 import ../helpers/window { bottom, open_window }
+import ../helpers/your_case {
+  arrow_lines, arrow_names, gulls_to_van, loose_ends, turn_message, worms_to_gulls, worms_to_van,
+}
 import ../rules/factor { Factor }
 
 with test_tabs
-
-fn arrows(tab: BrowserTab) -> List<Text> { tab.texts(css(".case .arrows .line")) }
-
-fn loose_ends(tab: BrowserTab) -> List<Text> { tab.texts(css(".case .loose-ends li")) }
-
-fn report(tab: BrowserTab) -> Text { tab.texts(css(".case [role=status]")).join("") }
-
-const worms_to_gulls = "Worms → Gulls Shown more, 7 of 7 on, 0 of 7 off"
-const worms_to_van = "Worms → Van Hinted more, 4 of 7 on, 0 of 7 off"
-const gulls_to_van = "Gulls → Van Shown more, 7 of 7 on, 1 of 7 off"
 
 test "a turned arrow keeps its place, costs nothing, and is the same after a reload and in other tabs" {
   (tab, other) = (open_tab("/"), open_tab("/"))
@@ -25,17 +18,19 @@ test "a turned arrow keeps its place, costs nothing, and is the same after a rel
   draw_arrow(tab, :worms, :gulls)
   expect tab.texts(css(".loose-ends b")) == ["Gulls → Van", "Worms → Van"]
   expect tab.texts(css(".arrows .turn")) == ["Turn round", "Turn round"]
-  expect tab.count(css(".loose-ends .turn")) == 0 and report(tab) == ""
+  expect tab.count(css(".loose-ends .turn")) == 0 and turn_message(tab) == ""
   days = marked_days(tab)
 
   tab.click("Turn round Van → Gulls")
-  expect arrows(tab) == [gulls_to_van, worms_to_gulls] and loose_ends(tab) == []
+  expect arrow_lines(tab) == [gulls_to_van, worms_to_gulls] and loose_ends(tab) == []
   expect has_arrow(tab, :gulls, :van) and not has_arrow(tab, :van, :gulls)
-  expect report(tab) == "Turned Van → Gulls round."
+  expect turn_message(tab) == "Turned Van → Gulls round."
   expect purse(tab) == ["£1,500", "14"] and marked_days(tab) == days
 
   tab.reload()
-  for open in [tab, other, open_tab("/")] { expect arrows(open) == [gulls_to_van, worms_to_gulls] }
+  for open in [tab, other, open_tab("/")] {
+    expect arrow_lines(open) == [gulls_to_van, worms_to_gulls]
+  }
 }
 
 fn expect_van_tables_for_rain(tab: BrowserTab) {
@@ -53,15 +48,16 @@ test "the keyboard turns an arrow there and back, and the focus and the tables s
   tab.type("Count", "only days with rain")
 
   tab.press_in("Turn round Worms → Gulls", "enter")
-  expect arrows(tab) == ["Gulls → Worms Not shown 4 of 7 on, 2 of 7 off", gulls_to_van]
+  expect arrow_lines(tab) == ["Gulls → Worms Not shown 4 of 7 on, 2 of 7 off", gulls_to_van]
   expect loose_ends(tab)
     == ["{worms_to_gulls} Your diagram has it the other way round: Gulls → Worms.", worms_to_van]
   expect tab.is_focused("Turn round Gulls → Worms")
   expect_van_tables_for_rain(tab)
 
   tab.press("enter")
-  expect arrows(tab) == [worms_to_gulls, gulls_to_van] and loose_ends(tab) == []
-  expect report(tab) == "Turned Gulls → Worms round." and tab.is_focused("Turn round Worms → Gulls")
+  expect arrow_lines(tab) == [worms_to_gulls, gulls_to_van] and loose_ends(tab) == []
+  expect turn_message(tab) == "Turned Gulls → Worms round."
+    and tab.is_focused("Turn round Worms → Gulls")
   expect_van_tables_for_rain(tab)
 }
 
@@ -73,8 +69,7 @@ test "the ending marks a turned arrow as it now points, in its place" {
   draw_arrow(tab, :worms, :gulls)
   draw_arrow(tab, :rain, :boats)
   tab.click("Turn round Van → Gulls")
-  choose_remedy(tab, "Sweep up the worms")
-  tab.click("Skip to the end")
+  finish(tab, "Sweep up the worms")
   expect tab.texts(css(".medals .won"))
     == ["Won: Beat the manager", "Won: Found the best remedy", "Won: Drew the true diagram"]
   expect tab.texts(css(".marked li")) == [
@@ -91,19 +86,19 @@ test "a turn that would make a loop is refused, until the longer way round is br
   draw_arrow(tab, :worms, :van)
   draw_arrow(tab, :worms, :gulls)
   draw_arrow(tab, :gulls, :van)
-  drawn = arrows(tab)
+  drawn = arrow_lines(tab)
   expect drawn[0].ends_with("It may not be direct, as you also have Worms → Gulls → Van.")
   for _ in 0..2 {
     tab.press_in("Turn round Worms → Van", "space")
-    expect report(tab)
+    expect turn_message(tab)
       == "Couldn't turn Worms → Van round. "
         + "Causes never form a loop, and that would make one: Van → Worms → Gulls → Van."
-    expect arrows(tab) == drawn and tab.is_focused("Turn round Worms → Van")
+    expect arrow_lines(tab) == drawn and tab.is_focused("Turn round Worms → Van")
   }
 
   tab.click("Turn round Gulls → Van")
   tab.click("Turn round Worms → Van")
-  expect arrows(tab) == [
+  expect arrow_lines(tab) == [
     "Van → Worms Untested",
     "Worms → Gulls Untested",
     "Van → Gulls Untested It may not be direct, as you also have Van → Worms → Gulls.",
@@ -112,14 +107,13 @@ test "a turn that would make a loop is refused, until the longer way round is br
 
 test "neither the diagram nor the case goes on saying what the other has undone" {
   tab = open_tab("/")
-  hint = css(".sketch [role=status]")
-  at_first = tab.texts(hint)
+  at_first = hint(tab)
   for _ in 0..2 { draw_arrow(tab, :van, :gulls) }
-  expect tab.texts(hint) == ["You already have Van → Gulls."]
+  expect hint(tab) == "You already have Van → Gulls."
   tab.click("Turn round Van → Gulls")
-  expect tab.texts(hint) == at_first and report(tab) == "Turned Van → Gulls round."
+  expect hint(tab) == at_first and turn_message(tab) == "Turned Van → Gulls round."
   tab.click("Rub out Gulls → Van")
-  expect arrows(tab) == [] and report(tab) == ""
+  expect arrow_lines(tab) == [] and turn_message(tab) == ""
 }
 
 test "a tab that hasn't yet heard of another's change turns only what's really there" {
@@ -137,18 +131,19 @@ test "a tab that hasn't yet heard of another's change turns only what's really t
   draw_arrow(tab, :van, :gulls)
   store_save(tab, save_text(game: elsewhere), is_heard: false)
   tab.click("Turn round Van → Gulls")
-  expect report(tab) == "Couldn't turn Van → Gulls round. {reason}"
+  expect turn_message(tab) == "Couldn't turn Van → Gulls round. {reason}"
   tab.reload()
-  expect tab.texts(css(".case .arrows b")).join(", ") == left
+  expect arrow_names(tab).join(", ") == left
 }
 
 test "a tap turns an arrow, and a double click turns it there and back" {
   tab = open_window(1280, 800, pointer: :finger)
   draw_arrow(tab, :van, :gulls)
   tab.tap("Turn round Van → Gulls")
-  expect arrows(tab) == ["Gulls → Van Untested"]
+  expect arrow_lines(tab) == ["Gulls → Van Untested"]
   tab.double_click("Turn round Gulls → Van")
-  expect arrows(tab) == ["Gulls → Van Untested"] and report(tab) == "Turned Van → Gulls round."
+  expect arrow_lines(tab) == ["Gulls → Van Untested"]
+    and turn_message(tab) == "Turned Van → Gulls round."
 }
 
 // Presses the button where it is, without scrolling to it as a click would. The rest of the page
@@ -175,12 +170,13 @@ test "on a phone, an arrow is turned while a week plays, and the page says so wi
   draw_arrow(tab, :van, :gulls)
   tab.click("Watch a week, £20")
   expect_turn_in_view(tab, "Turn round Van → Gulls", 740)
-  expect arrows(tab) == ["Gulls → Van Untested"] and report(tab) == "Turned Van → Gulls round."
+  expect arrow_lines(tab) == ["Gulls → Van Untested"]
+    and turn_message(tab) == "Turned Van → Gulls round."
   expect tab.is_disabled("Watch a week, £20")
 
   wait(3s)
   expect tab.texts(css("figcaption b")) == ["Week 9, Sunday"] and purse(tab) == ["£2,380", "17"]
-  expect arrows(tab) == ["Gulls → Van Untested"]
+  expect arrow_lines(tab) == ["Gulls → Van Untested"]
 }
 
 // The first arrow would make the longest loop, and the last leaves the longest hint by the diagram.
@@ -198,7 +194,7 @@ test "what the case says is in view, even when the button is at the very foot of
     wait(1s)
     expect bottom(tab.bounding_box(button)) > F64(height) - 4.0
     expect_turn_in_view(tab, button, height)
-    expect report(tab).starts_with("{start} {arrow} round.")
+    expect turn_message(tab).starts_with("{start} {arrow} round.")
   }
 
   // The words don't hide a line that the keyboard goes on to.
