@@ -4,7 +4,9 @@ import test_tabs { BrowserTab, css, wait }
 import ../helpers/play { draw_arrows, run_trial, run_trials }
 import ../helpers/saves { load_any_case }
 import ../helpers/window { bottom, open_window, press_middle, scroll_down }
-import ../helpers/your_case { arrow_names, line_selector, turn_button, turn_message }
+import ../helpers/your_case {
+  arrow_names, expect_message_in_view, line_selector, turn_button, turn_message,
+}
 import ../rules/factor { Factor }
 
 with test_tabs
@@ -13,13 +15,6 @@ with test_tabs
 fn lower_to_foot(tab: BrowserTab, number: Int, window_height: Int, room: Int) {
   button = tab.bounding_box(turn_button(number))
   scroll_down(tab, bottom(button) - F64(window_height - room))
-}
-
-fn expect_clear_report(tab: BrowserTab, pressed: Int, window_height: Int) {
-  said = tab.bounding_box(css(".report"))
-  expect said.y >= 0.0 and bottom(said) <= F64(window_height)
-  expect not tab.bounding_boxes(css("{line_selector(pressed)}, .turn"))
-    .any(other => other.overlaps(said))
 }
 
 test "with its button at the foot of a small phone, a turned or refused line can still be read" {
@@ -35,7 +30,7 @@ test "with its button at the foot of a small phone, a turned or refused line can
     expect turn_message(tab).starts_with(start)
     expect arrow_names(tab)[number - 1] == name
     expect 700.0 < bottom(tab.bounding_box(css("{line_selector(number)} b"))) <= 740.0
-    expect_clear_report(tab, number, 740)
+    expect_message_in_view(tab, number, 740)
   }
 }
 
@@ -51,9 +46,9 @@ test "whatever is turned, and wherever its line then goes, the message is in vie
     number = dice.between(1, 13)
     lower_to_foot(tab, number, height, dice.between(1, 150))
     _ = press_middle(tab, turn_button(number), :mouse)
-    expect_clear_report(tab, number, height)
+    expect_message_in_view(tab, number, height)
     lower_to_foot(tab, number, height, dice.between(1, height - 100))
-    expect_clear_report(tab, number, height)
+    expect_message_in_view(tab, number, height)
   }
 }
 
@@ -68,7 +63,7 @@ test "the longest refusal is clear of the longest line, at every height in the w
   tab.click("Turn round Rain → Gulls")
   for room in 1..260 by 12 {
     lower_to_foot(tab, 1, height, room)
-    expect_clear_report(tab, 1, height)
+    expect_message_in_view(tab, 1, height)
   }
 }
 
@@ -82,7 +77,7 @@ test "the message keeps clear as a week plays, and as the window gets shorter" {
   for height in [860, 820, 790] {
     tab.resize(360, height)
     wait(50ms)
-    expect_clear_report(tab, 1, height)
+    expect_message_in_view(tab, 1, height)
   }
 
   tab.click("Force off, £250")
@@ -90,7 +85,7 @@ test "the message keeps clear as a week plays, and as the window gets shorter" {
   for _ in 0..2 { _ = press_middle(tab, turn_button(2), :mouse) }
   for _ in 0..8 {
     wait(320ms)
-    expect_clear_report(tab, 2, 790)
+    expect_message_in_view(tab, 2, 790)
   }
 }
 

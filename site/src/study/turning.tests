@@ -4,7 +4,8 @@ import ../helpers/play { draw_arrow, finish, has_arrow, hint, marked_days, purse
 import ../helpers/saves { SavedGame, save_text, store_save }
 import ../helpers/window { bottom, open_window }
 import ../helpers/your_case {
-  arrow_lines, arrow_names, gulls_to_van, loose_ends, turn_message, worms_to_gulls, worms_to_van,
+  arrow_lines, arrow_names, expect_message_in_view, expect_to_turn_in_place, gulls_to_van,
+  loose_ends, turn_message, worms_to_gulls, worms_to_van,
 }
 import ../rules/factor { Factor }
 
@@ -146,30 +147,12 @@ test "a tap turns an arrow, and a double click turns it there and back" {
     and turn_message(tab) == "Turned Van → Gulls round."
 }
 
-// Presses the button where it is, without scrolling to it as a click would. The rest of the page
-// moves only if the lines above the button have grown or shrunk.
-fn expect_turn_in_view(tab: BrowserTab, button: Str, window_height: Int) {
-  tab.focus(button)
-  wait(1s)
-  (still, pressed, first) = (css(".board, .case h2"), css(":focus"), css(".arrows li:first-child"))
-  (before, was_at) = (tab.bounding_boxes(still), tab.bounding_box(pressed).y)
-  lines_above = was_at - tab.bounding_box(first).y
-  tab.press("enter")
-  wait(100ms)
-  is_at = tab.bounding_box(pressed).y
-  expect (is_at - was_at).abs() <= 1.0
-  if is_at - tab.bounding_box(first).y == lines_above { expect tab.bounding_boxes(still) == before }
-
-  (said, masthead) = (tab.bounding_box(css(".report")), tab.bounding_box(css(".masthead")))
-  expect said.y >= bottom(masthead) and bottom(said) <= F64(window_height)
-  expect not tab.bounding_boxes(css(".turn")).any(other => other.overlaps(said))
-}
-
 test "on a phone, an arrow is turned while a week plays, and the page says so without scrolling" {
   tab = open_window(360, 740)
   draw_arrow(tab, :van, :gulls)
   tab.click("Watch a week, £20")
-  expect_turn_in_view(tab, "Turn round Van → Gulls", 740)
+  expect_to_turn_in_place(tab, 1)
+  expect_message_in_view(tab, 1, 740)
   expect arrow_lines(tab) == ["Gulls → Van Untested"]
     and turn_message(tab) == "Turned Van → Gulls round."
   expect tab.is_disabled("Watch a week, £20")
@@ -187,13 +170,14 @@ test "what the case says is in view, even when the button is at the very foot of
   draw_arrow(tab, :rain, :gulls)
   for place in reverse 1..6 { draw_arrow(tab, Factor.all[place - 1], Factor.all[place]) }
 
-  for (arrow, start) in [("Rain → Gulls", "Couldn't turn"), ("Van → Gulls", "Turned")] {
+  for (line, arrow, start) in [(1, "Rain → Gulls", "Couldn't turn"), (2, "Van → Gulls", "Turned")] {
     button = "Turn round {arrow}"
     tab.focus(button)
     tab.scroll_by(button, 0, bottom(tab.bounding_box(button)) - F64(height) + 2.0)
     wait(1s)
     expect bottom(tab.bounding_box(button)) > F64(height) - 4.0
-    expect_turn_in_view(tab, button, height)
+    expect_to_turn_in_place(tab, line)
+    expect_message_in_view(tab, line, height)
     expect turn_message(tab).starts_with("{start} {arrow} round.")
   }
 
@@ -213,7 +197,9 @@ test "a turn that shortens the case at the foot of the page doesn't scroll it" {
   draw_arrow(tab, :gulls, :van)
   for (arrow, left) in [("Gulls → Worms", 0), ("Worms → Gulls", 2), ("Gulls → Worms", 0)] {
     tab.scroll_by(css(".case"), 0, 3000)
-    expect_turn_in_view(tab, "Turn round {arrow}", height)
+    expect arrow_names(tab)[0] == arrow
+    expect_to_turn_in_place(tab, 1)
+    expect_message_in_view(tab, 1, height)
     expect loose_ends(tab).size == left
   }
 }
