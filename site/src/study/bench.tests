@@ -130,22 +130,6 @@ test "a week plays out a day at a time, and a double click buys only one" {
   expect purse(tab) == ["£2,300", "17"]
 }
 
-test "a trial that costs too much says so, and isn't run" {
-  tab = open_tab("/")
-  for _ in 0..5 { run_trial(tab, :rain, true) }
-  watch_week(tab)
-  expect tab.texts(css(".source.forced .offer small")) == List.filled(2, "Not enough money left")
-  expect tab.is_disabled("Force on, £400") and not tab.is_disabled("Watch a week, £20")
-  expect purse(tab) == ["£380", "12"]
-}
-
-test "nothing can be bought after the season's last week" {
-  tab = open_tab("/")
-  for _ in 0..18 { watch_week(tab) }
-  expect tab.texts(css(".offer small")) == List.filled(3, "The season is over")
-  expect tab.texts(css("figcaption")) == ["Week 26, Sunday · watched"]
-}
-
 test "after one trial, the player is told to force the suspect the other way" {
   tab = open_tab("/")
   run_trial(tab, :boats, false)
@@ -184,15 +168,6 @@ test "a bar and a gap's word go by the filtered days alone" {
   expect cells(tab, "watched", 1) == ["Gulls", "34 of 34", "1 of 1", "Unclear"]
   bar = css(".watched tbody tr:nth-child(1) td:nth-child(3) .bar")
   expect tab.attribute(bar, "style") == "width: 100%;"
-}
-
-test "the trials that can't be remedies say what they do" {
-  tab = open_tab("/")
-  tab.click(role(:tab, "Rain"))
-  expect tab.texts(css(".forced .offer b")) == ["Force on · £400", "Force off · £400"]
-  expect tab.texts(css(".forced .offer small")) == ["Seed the clouds", "Chase the clouds away"]
-  tab.click(role(:tab, "Gulls"))
-  expect tab.texts(css(".forced .offer small")) == ["Put out chips", "Net the runway"]
 }
 
 test "a gap's question mark shows on a small phone" {

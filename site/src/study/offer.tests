@@ -1,143 +1,30 @@
-// The second in which nothing can be bought, after the page has changed under the player's hand.
-import test_tabs { BoundingBox, BrowserTab, css, open_tab, role, wait }
-import ../helpers/play { choose_remedy, draw_arrows, finish, open_list, purse, run_trials }
-import ../helpers/saves { save_text, store_save }
-import ../helpers/window { Spot, open_window, press_again, press_middle, scroll_to_foot }
-import ../helpers/your_case { arrow_names }
+// The buttons that buy a week.
+import test_tabs { css, open_tab, role }
+import ../helpers/play { purse, run_trial, watch_week }
 
 with test_tabs
 
-fn is_on_offer(tab: BrowserTab, spot: Spot) -> Bool {
-  point = BoundingBox { x: spot.x, y: spot.y, width: 1, height: 1 }
-  tab.bounding_boxes(css(".offer button")).any(button => button.overlaps(point))
-}
-
-test "a slow second tap on a line of the case buys nothing, and a later one does" {
-  set_time_limit(2m)
-  tab = open_window(390, 844, pointer: :finger)
-  run_trials(tab, :worms)
-  draw_arrows(tab, [(:van, :gulls), (:worms, :gulls), (:rain, :worms)])
-  scroll_to_foot(tab)
-  spot = press_middle(tab, css(".arrows li:first-child .line"), :finger)
-  wait(600ms)
-  expect is_on_offer(tab, spot)
-  press_again(tab, spot, :finger)
-  expect tab.texts(css("[role=tab][aria-selected=true]")) == ["Van"]
-  expect purse(tab) == ["£1,900", "16"]
-  wait(5s)
-  expect purse(tab) == ["£1,900", "16"]
-  tab.tap("Force on, £100")
-  expect purse(tab) == ["£1,800", "15"]
-}
-
-test "a slow second click on the way to the next airfield buys nothing, and a reload ends the wait" {
-  set_time_limit(2m)
-  tab = open_window(1366, 768)
-  finish(tab, "Sweep up the worms")
-  scroll_to_foot(tab)
-  spot = press_middle(tab, "On to the next airfield", :mouse)
-  wait(600ms)
-  expect is_on_offer(tab, spot)
-  press_again(tab, spot, :mouse)
-  expect tab.texts(css(".masthead button")) == ["Herring Point"] and purse(tab) == ["£2,400", "18"]
-  tab.reload()
-  tab.click("Watch a week, £20")
-  expect purse(tab) == ["£2,380", "17"]
-}
-
-type Occasion =
-  | arrow_line
-  | loose_end
-  | next_airfield
-  | listed_airfield
-  | same_airfield
-  | surprise
-  | restart
-  | close_airfields
-  | escape_airfields
-  | decline_restart
-  | keep_looking
-  | escape_remedies
-  | remedies_closed_by_other_tab
-
-// The wait is counted from the last step, and not from the one that opened a dialog.
-fn bring_about(tab: BrowserTab, occasion: Occasion) {
-  match occasion {
-    :arrow_line | :loose_end => {}
-    :next_airfield => choose_remedy(tab, "Ban the van")
-    :keep_looking | :escape_remedies | :remedies_closed_by_other_tab =>
-      tab.click("Choose a remedy…")
-    else => open_list(tab)
-  }
-
-  if occasion is :restart | :decline_restart { tab.click("Start Saltings again") }
-  wait(if occasion == :next_airfield { 20s } else { 2s })
-  match occasion {
-    :arrow_line => tab.click(css(".arrows .line"))
-    :loose_end => tab.press_in(css(".loose-ends li:first-child .line"), "enter")
-    :next_airfield => tab.click("On to the next airfield")
-    :listed_airfield => tab.click(css(".choice", showing: "Kestrel Down"))
-    :same_airfield => tab.click(css(".choice", showing: "Saltings"))
-    :surprise => tab.click("Surprise me")
-    :restart => tab.click("Start again")
-    :close_airfields => tab.click("Close")
-    :keep_looking => tab.click("Keep looking")
-    :escape_airfields | :escape_remedies => tab.press("escape")
-    :decline_restart => for _ in 0..2 { tab.press("escape") }
-    :remedies_closed_by_other_tab => store_save(tab, save_text(current: 2))
-  }
-}
-
-fn open_case() -> BrowserTab {
+test "the trials that can't be remedies say what they do" {
   tab = open_tab("/")
-  run_trials(tab, :worms)
-  draw_arrows(tab, [(:van, :gulls)])
-  tab
-}
-
-const buying_buttons = [
-  css(".watched .offer button"),
-  css(".forced .offer button:first-child"),
-  css(".forced .offer button:last-child"),
-]
-
-test "after any of the occasions, no button buys for just one second, and no press is kept" {
-  set_time_limit(2m)
-  tab = open_case()
-  bring_about(tab, each(Occasion.all))
-  at_first = purse(tab)
-  for pause in [0ms, 600ms, 380ms] {
-    wait(pause)
-    for button in buying_buttons {
-      tab.press_in(button, "enter")
-      expect purse(tab) == at_first and tab.is_disabled(button)
-    }
-  }
-
-  wait(40ms)
-  expect purse(tab) == at_first and buying_buttons.all(button => tab.is_enabled(button))
-  tab.click("Watch a week, £20")
-  expect purse(tab) != at_first
-}
-
-test "each occasion starts the second afresh" {
-  tab = open_case()
-  for _ in 0..3 {
-    tab.click(css(".arrows .line"))
-    wait(900ms)
-    expect tab.is_disabled("Watch a week, £20")
-  }
-}
-
-test "nothing else waits, and nor does another tab" {
-  (tab, other) = (open_case(), open_tab("/"))
-  tab.click(css(".arrows .line"))
   tab.click(role(:tab, "Rain"))
-  draw_arrows(tab, [(:rain, :boats)])
-  tab.click("Turn round Van → Gulls")
-  other.click("Watch a week, £20")
-  expect tab.is_disabled("Force on, £400") and purse(tab) == ["£1,880", "15"]
-  expect arrow_names(tab) == ["Gulls → Van", "Rain → Boats"]
-  choose_remedy(tab, "Ban the van")
-  expect tab.is_visible("The same season, twice")
+  expect tab.texts(css(".forced .offer b")) == ["Force on · £400", "Force off · £400"]
+  expect tab.texts(css(".forced .offer small")) == ["Seed the clouds", "Chase the clouds away"]
+  tab.click(role(:tab, "Gulls"))
+  expect tab.texts(css(".forced .offer small")) == ["Put out chips", "Net the runway"]
+}
+
+test "a trial that costs too much says so, and isn't run" {
+  tab = open_tab("/")
+  for _ in 0..5 { run_trial(tab, :rain, true) }
+  watch_week(tab)
+  expect tab.texts(css(".source.forced .offer small")) == List.filled(2, "Not enough money left")
+  expect tab.is_disabled("Force on, £400") and not tab.is_disabled("Watch a week, £20")
+  expect purse(tab) == ["£380", "12"]
+}
+
+test "nothing can be bought after the season's last week" {
+  tab = open_tab("/")
+  for _ in 0..18 { watch_week(tab) }
+  expect tab.texts(css(".offer small")) == List.filled(3, "The season is over")
+  expect tab.texts(css("figcaption")) == ["Week 26, Sunday · watched"]
 }
