@@ -1,7 +1,7 @@
 import test_tabs { BrowserTab, css, open_tab, role, wait }
 import ../helpers/play { draw_arrow, run_trial, run_trials, watch_week }
 import ../helpers/saves { open_airfield }
-import ../helpers/window { is_in_view, open_window, places }
+import ../helpers/window { is_in_view }
 import ../helpers/your_case { arrow_lines, gulls_to_van, loose_ends, worms_to_gulls, worms_to_van }
 import ../rules/factor { Factor }
 
@@ -192,52 +192,4 @@ test "the focus stays in the panel when its line goes" {
   draw_arrow(other, :van, :gulls)
   wait(1s)
   expect tab.is_focused(role(:region, "Your case"))
-}
-
-// At the foot of the page, a panel that got shorter would pull all that's above it down the window.
-test "lines that come and go move neither the diagram nor the buying buttons" {
-  set_time_limit(2m)
-  (width, height) = each((390, 844), (1280, 800), (1280, 1300))
-  tab = open_window(width, height)
-  run_trial(tab, :worms, true)
-  tab.click("Force off, £250")
-  at_first = places(tab)
-  wait(3s)
-  expect loose_ends(tab).size == 2 and places(tab) == at_first
-
-  // The other tab draws, so that nothing but the lines can move this one.
-  other = open_tab("/")
-  drawn = [(Factor.worms, Factor.gulls), (Factor.gulls, Factor.van), (Factor.worms, Factor.van)]
-  for (from, to) in drawn { expect_no_move(tab, () => draw_arrow(other, from, to)) }
-
-  for arrow in ["Worms → Gulls", "Gulls → Worms"] {
-    expect_no_move(tab, () => other.click("Turn round {arrow}"))
-  }
-
-  for (from, to) in drawn {
-    expect_no_move(tab, () => other.press_in("Rub out {from.label} → {to.label}", "enter"))
-  }
-}
-
-test "rubbing out an arrow at the foot of the page leaves the diagram under the player's hand" {
-  set_time_limit(2m)
-  (width, height) = each((390, 844), (1280, 800))
-  tab = open_window(width, height)
-  for effect in [Factor.gulls, Factor.worms, Factor.van] { draw_arrow(tab, :rain, effect) }
-  expect_no_move(tab, () => tab.click("Rub out Rain → Worms"))
-  expect_no_move(tab, () => tab.press_in("Rub out Rain → Van", "enter"))
-
-  // No more room is kept than the window needed.
-  tab.scroll_by(css(".case"), 0, 3000)
-  expect is_in_view(tab, ".case", height)
-}
-
-fn expect_no_move(tab: BrowserTab, change: fn()) {
-  tab.scroll_by(css(".case"), 0, 3000)
-  wait(1s)
-  (before, lines) = (places(tab), tab.texts(css(".case .lists")))
-  change()
-  wait(1s)
-  expect tab.texts(css(".case .lists")) != lines
-  expect places(tab) == before
 }

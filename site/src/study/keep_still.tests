@@ -1,13 +1,18 @@
-// What stays where it is in the window, as the study changes round it.
+// What stays where it is in the window: a pressed "Turn round" button, and otherwise the diagram
+// and the buying buttons. The last tests are of what a resize leaves.
 import random
-import test_tabs { BrowserTab, css, wait }
-import ../helpers/play { draw_arrows, node, run_trial }
+import test_tabs { BrowserTab, css, open_tab, wait }
+import ../helpers/play { draw_arrow, draw_arrows, node, run_trial, run_trials }
 import ../helpers/saves { load_any_case }
 import ../helpers/window {
-  Pointer, Spot, middle_of, open_window, places, press_again, press_middle, scroll_down,
+  Pointer, Spot, is_in_view, middle_of, open_window, places, press_again, press_middle, scroll_down,
   scroll_to_foot, scrolled,
 }
-import ../helpers/your_case { arrow_names, turn_button, turn_message }
+import ../helpers/your_case {
+  arrow_names, expect_message_in_view, expect_to_turn_in_place, loose_ends, turn_button,
+  turn_message,
+}
+import ../rules/factor { Factor }
 
 with test_tabs
 
@@ -23,14 +28,14 @@ test "a turn that gives a line above it a remark leaves its button in place for 
   draw_arrows(tab, [(:worms, :van), (:rain, :worms), (:van, :gulls), (:worms, :gulls)])
   scroll_to_foot(tab)
   drawn = arrow_names(tab)
-  for pause in [700ms, 10s] {
+  for delay in [700ms, 10s] {
     spot = press_middle(tab, "Turn round Van → Gulls", pointer)
     expect arrow_names(tab)[2] == "Gulls → Van"
     expect tab.texts(css(".arrows li:first-child .remark"))
       == ["It may not be direct, as you also have Worms → Gulls → Van."]
     expect_to_stay(tab, 3, spot)
 
-    wait(pause)
+    wait(delay)
     press_again(tab, spot, pointer)
     expect arrow_names(tab) == drawn and turn_message(tab) == "Turned Gulls → Van round."
     wait(1s)
@@ -54,7 +59,7 @@ test "two presses on the last line of a small phone leave the arrows as drawn" {
   expect_two_presses_to_undo(tab, 4, :finger)
 }
 
-test "so do two presses that move two remarks, even if the whole page fits in the window" {
+test "two presses that move two remarks leave the arrows as drawn, even if the page can't scroll" {
   set_time_limit(2m)
   tab = open_window(1280, each(800, 1600))
   draw_arrows(tab, [(:worms, :van), (:mowing, :van), (:rain, :worms), (:van, :gulls)])
@@ -92,7 +97,7 @@ test "any turn, made or refused, leaves its button where it was, and a second pr
 }
 
 // As the week's days come, the lines above get figures, and the tables above those fill up.
-test "the button also stays while a week plays between the two presses" {
+test "a turn's button stays where it is while a week plays between two presses" {
   set_time_limit(2m)
   (width, height) = each((390, 844), (740, 360), (820, 2400))
   tab = open_window(width, height)
@@ -141,6 +146,70 @@ test "room that was left above the arrows goes with the next change" {
   expect middle_of(tab, turn_button(1)).y > first_line.y + 10.0
   draw_arrows(tab, [(:rain, :boats)])
   expect_to_stay(tab, 1, first_line)
+}
+
+test "a turn that shortens the case at the foot of the page doesn't scroll it" {
+  set_time_limit(2m)
+  (width, height) = each((360, 740), (1280, 800))
+  tab = open_window(width, height)
+  run_trials(tab, :worms)
+  draw_arrow(tab, :gulls, :worms)
+  draw_arrow(tab, :gulls, :van)
+  for (arrow, left) in [("Gulls → Worms", 0), ("Worms → Gulls", 2), ("Gulls → Worms", 0)] {
+    tab.scroll_by(css(".case"), 0, 3000)
+    expect arrow_names(tab)[0] == arrow
+    expect_to_turn_in_place(tab, 1)
+    expect_message_in_view(tab, 1, height)
+    expect loose_ends(tab).size == left
+  }
+}
+
+fn expect_no_move(tab: BrowserTab, change: fn()) {
+  tab.scroll_by(css(".case"), 0, 3000)
+  wait(1s)
+  (before, lines) = (places(tab), tab.texts(css(".case .lists")))
+  change()
+  wait(1s)
+  expect tab.texts(css(".case .lists")) != lines
+  expect places(tab) == before
+}
+
+// At the foot of the page, a panel that got shorter would pull all that's above it down the window.
+test "lines that come and go move neither the diagram nor the buying buttons" {
+  set_time_limit(2m)
+  (width, height) = each((390, 844), (1280, 800), (1280, 1300))
+  tab = open_window(width, height)
+  run_trial(tab, :worms, true)
+  tab.click("Force off, £250")
+  at_first = places(tab)
+  wait(3s)
+  expect loose_ends(tab).size == 2 and places(tab) == at_first
+
+  // The other tab draws, so that nothing but the lines can move this one.
+  other = open_tab("/")
+  drawn = [(Factor.worms, Factor.gulls), (Factor.gulls, Factor.van), (Factor.worms, Factor.van)]
+  for (from, to) in drawn { expect_no_move(tab, () => draw_arrow(other, from, to)) }
+
+  for arrow in ["Worms → Gulls", "Gulls → Worms"] {
+    expect_no_move(tab, () => other.click("Turn round {arrow}"))
+  }
+
+  for (from, to) in drawn {
+    expect_no_move(tab, () => other.press_in("Rub out {from.label} → {to.label}", "enter"))
+  }
+}
+
+test "rubbing out an arrow at the foot of the page leaves the diagram under the player's hand" {
+  set_time_limit(2m)
+  (width, height) = each((390, 844), (1280, 800))
+  tab = open_window(width, height)
+  for effect in [Factor.gulls, Factor.worms, Factor.van] { draw_arrow(tab, :rain, effect) }
+  expect_no_move(tab, () => tab.click("Rub out Rain → Worms"))
+  expect_no_move(tab, () => tab.press_in("Rub out Rain → Van", "enter"))
+
+  // No more room is kept than the window needed.
+  tab.scroll_by(css(".case"), 0, 3000)
+  expect is_in_view(tab, ".case", height)
 }
 
 const usual_margin = 32.0

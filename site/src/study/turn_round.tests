@@ -1,13 +1,11 @@
-// The case's "Turn round" buttons.
-import test_tabs { BrowserTab, css, open_tab, role, wait }
-import ../helpers/play { draw_arrow, finish, has_arrow, hint, marked_days, purse, run_trials }
+// What "Turn round" does to the arrows, the focus and the tables.
+import test_tabs { BrowserTab, css, open_tab, role }
+import ../helpers/play { draw_arrow, finish, has_arrow, marked_days, purse, run_trials }
 import ../helpers/saves { SavedGame, save_text, store_save }
-import ../helpers/window { bottom, open_window }
+import ../helpers/window { open_window }
 import ../helpers/your_case {
-  arrow_lines, arrow_names, expect_message_in_view, expect_to_turn_in_place, gulls_to_van,
-  loose_ends, turn_message, worms_to_gulls, worms_to_van,
+  arrow_lines, arrow_names, gulls_to_van, loose_ends, turn_message, worms_to_gulls, worms_to_van,
 }
-import ../rules/factor { Factor }
 
 with test_tabs
 
@@ -106,17 +104,6 @@ test "a turn that would make a loop is refused, until the longer way round is br
   ]
 }
 
-test "neither the diagram nor the case goes on saying what the other has undone" {
-  tab = open_tab("/")
-  at_first = hint(tab)
-  for _ in 0..2 { draw_arrow(tab, :van, :gulls) }
-  expect hint(tab) == "You already have Van → Gulls."
-  tab.click("Turn round Van → Gulls")
-  expect hint(tab) == at_first and turn_message(tab) == "Turned Van → Gulls round."
-  tab.click("Rub out Gulls → Van")
-  expect arrow_lines(tab) == [] and turn_message(tab) == ""
-}
-
 test "a tab that hasn't yet heard of another's change turns only what's really there" {
   (elsewhere, left, reason) = each(
     (SavedGame {}, "", "Another tab has changed it."),
@@ -145,61 +132,4 @@ test "a tap turns an arrow, and a double click turns it there and back" {
   tab.double_click("Turn round Gulls → Van")
   expect arrow_lines(tab) == ["Gulls → Van Untested"]
     and turn_message(tab) == "Turned Van → Gulls round."
-}
-
-test "on a phone, an arrow is turned while a week plays, and the page says so without scrolling" {
-  tab = open_window(360, 740)
-  draw_arrow(tab, :van, :gulls)
-  tab.click("Watch a week, £20")
-  expect_to_turn_in_place(tab, 1)
-  expect_message_in_view(tab, 1, 740)
-  expect arrow_lines(tab) == ["Gulls → Van Untested"]
-    and turn_message(tab) == "Turned Van → Gulls round."
-  expect tab.is_disabled("Watch a week, £20")
-
-  wait(3s)
-  expect tab.texts(css("figcaption b")) == ["Week 9, Sunday"] and purse(tab) == ["£2,380", "17"]
-  expect arrow_lines(tab) == ["Gulls → Van Untested"]
-}
-
-// The first arrow would make the longest loop, and the last leaves the longest hint by the diagram.
-test "what the case says is in view, even when the button is at the very foot of the window" {
-  set_time_limit(2m)
-  (width, height) = each((320, 480), (360, 740), (740, 360), (1280, 800))
-  tab = open_window(width, height)
-  draw_arrow(tab, :rain, :gulls)
-  for place in reverse 1..6 { draw_arrow(tab, Factor.all[place - 1], Factor.all[place]) }
-
-  for (line, arrow, start) in [(1, "Rain → Gulls", "Couldn't turn"), (2, "Van → Gulls", "Turned")] {
-    button = "Turn round {arrow}"
-    tab.focus(button)
-    tab.scroll_by(button, 0, bottom(tab.bounding_box(button)) - F64(height) + 2.0)
-    wait(1s)
-    expect bottom(tab.bounding_box(button)) > F64(height) - 4.0
-    expect_to_turn_in_place(tab, line)
-    expect_message_in_view(tab, line, height)
-    expect turn_message(tab).starts_with("{start} {arrow} round.")
-  }
-
-  // The words don't hide a line that the keyboard goes on to.
-  for _ in 0..8 {
-    tab.press("tab")
-    expect not tab.bounding_box(css(":focus")).overlaps(tab.bounding_box(css(".report")))
-  }
-}
-
-test "a turn that shortens the case at the foot of the page doesn't scroll it" {
-  set_time_limit(2m)
-  (width, height) = each((360, 740), (1280, 800))
-  tab = open_window(width, height)
-  run_trials(tab, :worms)
-  draw_arrow(tab, :gulls, :worms)
-  draw_arrow(tab, :gulls, :van)
-  for (arrow, left) in [("Gulls → Worms", 0), ("Worms → Gulls", 2), ("Gulls → Worms", 0)] {
-    tab.scroll_by(css(".case"), 0, 3000)
-    expect arrow_names(tab)[0] == arrow
-    expect_to_turn_in_place(tab, 1)
-    expect_message_in_view(tab, 1, height)
-    expect loose_ends(tab).size == left
-  }
 }

@@ -1,11 +1,12 @@
-// Where the case puts what it says of a turn.
+// Where the message about a turn goes. Its words are tested in notice.tests and turn_round.tests.
 import random
 import test_tabs { BrowserTab, css, wait }
-import ../helpers/play { draw_arrows, run_trial, run_trials }
+import ../helpers/play { draw_arrow, draw_arrows, purse, run_trial, run_trials }
 import ../helpers/saves { load_any_case }
 import ../helpers/window { bottom, open_window, press_middle, scroll_down }
 import ../helpers/your_case {
-  arrow_names, expect_message_in_view, line_selector, turn_button, turn_message,
+  arrow_lines, arrow_names, expect_message_in_view, expect_to_turn_in_place, line_selector,
+  turn_button, turn_message,
 }
 import ../rules/factor { Factor }
 
@@ -110,4 +111,45 @@ test "in a window too short for both, the message stays in view and leaves the a
   _ = press_middle(tab, turn_button(1), :mouse)
   said = tab.bounding_box(css(".report"))
   expect said.y >= bottom(tab.bounding_box(css("{line_selector(1)} b"))) and bottom(said) <= 200.0
+}
+
+// The first arrow would make the longest loop, and the last leaves the longest hint by the diagram.
+test "the message is in view, even when the button is at the very foot of the window" {
+  set_time_limit(2m)
+  (width, height) = each((320, 480), (360, 740), (740, 360), (1280, 800))
+  tab = open_window(width, height)
+  draw_arrow(tab, :rain, :gulls)
+  for place in reverse 1..6 { draw_arrow(tab, Factor.all[place - 1], Factor.all[place]) }
+
+  for (line, arrow, start) in [(1, "Rain → Gulls", "Couldn't turn"), (2, "Van → Gulls", "Turned")] {
+    button = "Turn round {arrow}"
+    tab.focus(button)
+    tab.scroll_by(button, 0, bottom(tab.bounding_box(button)) - F64(height) + 2.0)
+    wait(1s)
+    expect bottom(tab.bounding_box(button)) > F64(height) - 4.0
+    expect_to_turn_in_place(tab, line)
+    expect_message_in_view(tab, line, height)
+    expect turn_message(tab).starts_with("{start} {arrow} round.")
+  }
+
+  // The words don't hide a line that the keyboard goes on to.
+  for _ in 0..8 {
+    tab.press("tab")
+    expect not tab.bounding_box(css(":focus")).overlaps(tab.bounding_box(css(".report")))
+  }
+}
+
+test "on a phone, an arrow is turned while a week plays, and the page says so without scrolling" {
+  tab = open_window(360, 740)
+  draw_arrow(tab, :van, :gulls)
+  tab.click("Watch a week, £20")
+  expect_to_turn_in_place(tab, 1)
+  expect_message_in_view(tab, 1, 740)
+  expect arrow_lines(tab) == ["Gulls → Van Untested"]
+    and turn_message(tab) == "Turned Van → Gulls round."
+  expect tab.is_disabled("Watch a week, £20")
+
+  wait(3s)
+  expect tab.texts(css("figcaption b")) == ["Week 9, Sunday"] and purse(tab) == ["£2,380", "17"]
+  expect arrow_lines(tab) == ["Gulls → Van Untested"]
 }
