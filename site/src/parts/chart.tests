@@ -1,7 +1,7 @@
 // Picking a day on "The log" and on "Both logs", and scrolling past them.
 import random
 import test_tabs { BrowserTab, css, open_tab, wait }
-import ../helpers/play { choose_remedy }
+import ../helpers/play { choose_remedy, marked_days, pictured }
 import ../helpers/window { open_window, scrolled, slide_finger }
 import ../rules/factor { Factor }
 
@@ -85,7 +85,7 @@ test "no swipe that scrolls changes what the page says, wherever it begins and h
   }
 }
 
-test "nor does the wheel, or a touch that the browser takes away, as it does to scroll" {
+test "neither the wheel nor a touch that the browser takes away changes what the page says" {
   set_time_limit(2m)
   tab = open_screen(each(Screen.all), 390, 1000)
   at_first = tab.screen()
@@ -132,4 +132,28 @@ test "the mouse picks a day only while its button is down, and never one that's 
   expect day_shown(tab) == "Week 2, Friday"
   tab.press("left")
   expect day_shown(tab) == "Week 2, Thursday"
+}
+
+test "pressing on the log picks the day that's under the pointer" {
+  tab = open_tab("/")
+  day_width = tab.bounding_box(css(".lanes[data-factor=worms]")).width / 182.0
+  for (date, caption) in [
+    (1.5, "Week 1, Tuesday"), (30.5, "Week 5, Wednesday"), (54.5, "Week 8, Saturday"),
+  ] {
+    tab.point_at(plot, date * day_width, 60)
+    tab.pointer_down()
+    tab.pointer_up()
+    expect tab.texts(css("figcaption b")) == [caption]
+  }
+}
+
+test "picking a day in the log shows it in the picture" {
+  tab = open_tab("/")
+  for (date, caption) in [
+    (0, "Week 1, Monday"), (9, "Week 2, Wednesday"), (40, "Week 6, Saturday"),
+  ] {
+    tab.type("Day to show", "{date}")
+    expect tab.texts(css("figcaption b")) == [caption]
+    expect pictured(tab) == marked_days(tab)[date]
+  }
 }

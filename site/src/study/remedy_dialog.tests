@@ -1,5 +1,5 @@
 import test_tabs { BrowserTab, css, open_tab, role, wait }
-import ../helpers/play { run_trial, run_trials, watch_week }
+import ../helpers/play { draw_arrow, run_trial, run_trials, watch_week }
 import ../helpers/saves { open_airfield }
 import ../helpers/window { open_window }
 
@@ -12,6 +12,37 @@ fn tested_remedies(tab: BrowserTab) -> List<Text> {
     description = tab.texts(css("#{id}")).join("")
     if description == "Untested" { none } else { "{measure}: {description}" }
   })
+}
+
+test "a remedy has to be picked, and the player can back out" {
+  tab = open_tab("/")
+  draw_arrow(tab, :mowing, :worms)
+  draw_arrow(tab, :worms, :gulls)
+  tab.click("Choose a remedy…")
+  expect tab.is_disabled("Replay the season")
+  tab.click(role(:radio, "Ban the van"))
+  expect tab.is_visible("In your diagram, nothing leads from the van to the gulls.")
+  tab.click(role(:radio, "Let the grass grow"))
+  expect tab.is_visible("In your diagram, this reaches the gulls: Mowing → Worms → Gulls.")
+  tab.click("Keep looking")
+  expect tab.count(css("dialog")) == 0 and tab.count(css(".drawn")) == 2
+}
+
+test "the choice of a remedy says what each one forces, and gives away none of the truth" {
+  tab = open_tab("/")
+  tab.click("Choose a remedy…")
+  expect tab.texts(css(".remedies label > span:has(small)")) == [
+    "Mow every day Mowing on",
+    "Let the grass grow Mowing off",
+    "Scatter worms Worms on",
+    "Sweep up the worms Worms off",
+    "Charter the boats Boats on",
+    "Keep the boats in port Boats off",
+    "Book the van daily Van on",
+    "Ban the van Van off",
+  ]
+  tab.click(role(:radio, "Sweep up the worms"))
+  expect tab.is_visible("In your diagram, nothing leads from the worms to the gulls.")
 }
 
 test "watching tests no remedy" {

@@ -1,5 +1,5 @@
 import test_tabs { css, open_tab }
-import ../helpers/play { marked_days, pictured, run_trial }
+import ../helpers/play { marked_days, run_trial }
 import ../rules/airfield { Charted }
 import ../rules/factor { Factor }
 
@@ -17,17 +17,6 @@ test "the log marks just what happened on each of the opening days" {
   expect tab.count(css(".weeks .watched")) == 8
 }
 
-test "picking a day in the log shows it in the picture" {
-  tab = open_tab("/")
-  for (date, caption) in [
-    (0, "Week 1, Monday"), (9, "Week 2, Wednesday"), (40, "Week 6, Saturday"),
-  ] {
-    tab.type("Day to show", "{date}")
-    expect tab.texts(css("figcaption b")) == [caption]
-    expect pictured(tab) == marked_days(tab)[date]
-  }
-}
-
 test "the log tags each trial, and the picture says whether its own day was forced" {
   tab = open_tab("/")
   run_trial(tab, :boats, false)
@@ -42,20 +31,6 @@ test "the log tags each trial, and the picture says whether its own day was forc
   ] {
     tab.type("Day to show", "{date}")
     expect tab.texts(css("figcaption")) == [caption]
-  }
-}
-
-test "pressing on the log picks the day that's under the pointer" {
-  tab = open_tab("/")
-  lane = css(".lanes[data-factor=worms]")
-  day_width = tab.bounding_box(lane).width / 182.0
-  for (date, caption) in [
-    (1.5, "Week 1, Tuesday"), (30.5, "Week 5, Wednesday"), (54.5, "Week 8, Saturday"),
-  ] {
-    tab.point_at(css(".plot"), date * day_width, 60)
-    tab.pointer_down()
-    tab.pointer_up()
-    expect tab.texts(css("figcaption b")) == [caption]
   }
 }
 
