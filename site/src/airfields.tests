@@ -1,19 +1,10 @@
 import test_tabs { BrowserTab, css, open_tab, role, wait }
 import ./helpers/play {
-  choose_remedy, draw_arrow, finish, has_arrow, marked_days, node, open_list, purse, run_trial,
+  choose_remedy, draw_arrow, finish, go_to_number, has_arrow, marked_days, node, number_field,
+  open_list, place_name, purse, run_trial,
 }
 
 with test_tabs
-
-const number_field = "Or pick a number. A friend who picks it gets the same puzzle."
-
-fn place_name(tab: BrowserTab) -> Text { tab.texts(css(".masthead button")).join("") }
-
-fn go_to_number(tab: BrowserTab, number: Str) {
-  open_list(tab)
-  tab.type(number_field, number)
-  tab.click("Go")
-}
 
 test "each airfield keeps its own progress, which the list shows" {
   tab = open_tab("/")
@@ -44,6 +35,16 @@ test "a number that isn't an airfield's is refused" {
   }
 
   expect place_name(tab) == "Saltings"
+}
+
+test "a number's refusal goes when another is typed, and leading zeros are allowed" {
+  tab = open_tab("/")
+  go_to_number(tab, "1e2")
+  expect tab.is_visible("Airfields are numbered from 1 to 999.")
+  tab.type(number_field, "007")
+  expect not tab.is_visible("Airfields are numbered from 1 to 999.")
+  tab.click("Go")
+  expect place_name(tab) == "Whelk Ness"
 }
 
 test "a surprise is a made-up airfield" {

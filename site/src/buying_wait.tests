@@ -1,6 +1,8 @@
 // The one-second wait, in which nothing can be bought.
 import test_tabs { BoundingBox, BrowserTab, css, open_tab, role, wait }
-import ./helpers/play { choose_remedy, draw_arrows, finish, open_list, purse, run_trials }
+import ./helpers/play {
+  choose_remedy, draw_arrows, finish, go_to_number, open_list, place_name, purse, run_trials,
+}
 import ./helpers/saves { save_text, store_save }
 import ./helpers/window { Spot, open_window, press_again, press_middle, scroll_to_foot }
 import ./helpers/your_case { arrow_names }
@@ -39,7 +41,7 @@ test "a slow second click on the way to the next airfield buys nothing, and a re
   wait(600ms)
   expect is_on_offer(tab, spot)
   press_again(tab, spot, :mouse)
-  expect tab.texts(css(".masthead button")) == ["Herring Point"] and purse(tab) == ["£2,400", "18"]
+  expect place_name(tab) == "Herring Point" and purse(tab) == ["£2,400", "18"]
   tab.reload()
   tab.click("Watch a week, £20")
   expect purse(tab) == ["£2,380", "17"]
@@ -140,4 +142,40 @@ test "the wait holds up nothing but buying, and only in its own tab" {
   expect arrow_names(tab) == ["Gulls → Van", "Rain → Boats"]
   choose_remedy(tab, "Ban the van")
   expect tab.is_visible("The same season, twice")
+}
+
+// Presses the arrow's line, and half a second later puts the mouse button down on "Watch a week".
+fn begin_press_during_wait(tab: BrowserTab) {
+  tab.click(css(".arrows .line"))
+  wait(500ms)
+  tab.hover("Watch a week, £20")
+  tab.pointer_down()
+}
+
+test "a press that begins during the wait buys only if it's let go after the wait" {
+  tab = open_tab("/")
+  draw_arrows(tab, [(:van, :gulls)])
+  begin_press_during_wait(tab)
+  wait(200ms)
+  tab.pointer_up()
+  expect purse(tab) == ["£2,400", "18"]
+  wait(3s)
+  expect purse(tab) == ["£2,400", "18"]
+
+  begin_press_during_wait(tab)
+  wait(800ms)
+  expect purse(tab) == ["£2,400", "18"]
+  tab.pointer_up()
+  expect purse(tab) == ["£2,380", "17"]
+}
+
+test "going to an airfield by its number begins the wait" {
+  tab = open_tab("/")
+  go_to_number(tab, "007")
+  wait(500ms)
+  tab.press_in("Watch a week, £20", "enter")
+  expect purse(tab) == ["£2,400", "18"]
+  wait(600ms)
+  tab.press_in("Watch a week, £20", "enter")
+  expect purse(tab) == ["£2,380", "17"]
 }

@@ -1,7 +1,7 @@
 // What's saved, which saves open, and what tabs share. An old save opens in ending/trials.tests.
 import test_tabs { css, open_tab, wait }
 import ./helpers/play {
-  choose_remedy, draw_arrow, has_arrow, marked_days, purse, run_trial, watch_week,
+  choose_remedy, draw_arrow, has_arrow, marked_days, place_name, purse, run_trial, watch_week,
 }
 import ./helpers/saves { SavedGame, load_save, save_text, trial }
 import ./rules/airfield { airfield_numbered }
@@ -72,4 +72,18 @@ test "a saved game at a made-up airfield opens on the same days as ever" {
   log = airfield_numbered(number).season.log(List.filled(8, Week.watched) + saved.bought)
   expect marked_days(tab)[..70] == log.map(entry => Factor.all.filter(it => entry.day.has(it)))
   expect purse(tab) == ["£2,080", "16"] and has_arrow(tab, :rain, :gulls)
+}
+
+test "a save that's cut short is set aside, and the warning goes once a new game has been saved" {
+  (cut_short, warning) =
+    (`{"current":2,"inq`, "Your saved game couldn't be read, so this is a fresh one.")
+  tab = open_tab("/")
+  load_save(tab, cut_short)
+  expect tab.is_visible(warning) and place_name(tab) == "Saltings"
+  expect purse(tab) == ["£2,400", "18"]
+
+  watch_week(tab)
+  tab.reload()
+  expect not tab.is_visible(warning) and purse(tab) == ["£2,380", "17"]
+  expect tab.stored(:local, "gulls.unread") == cut_short
 }

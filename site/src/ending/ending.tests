@@ -29,6 +29,22 @@ test "the replay plays by itself, can be paused, and ends with the result" {
   expect tab.texts(css(".today")) == ["Week 1, Monday"]
 }
 
+test "picking the last day ends the replay, and the truth stays when an earlier one is picked" {
+  tab = open_tab("/")
+  choose_remedy(tab, "Sweep up the worms")
+  wait(1s)
+  expect not tab.is_visible(css("#reveal"))
+  tab.press_in("Day to show", "end")
+  expect headline(tab) == "Gull days fell from 108 to 11" and tab.is_visible(css("#reveal"))
+
+  tab.press("home")
+  tab.press("right")
+  expect tab.texts(css(".today")) == ["Week 1, Tuesday"]
+  expect tab.texts(css(".totals div:has(.tint-gulls) dd")) == ["1 → 0 of 2 days", "1 day changed"]
+  expect headline(tab) == "Gull days fell from 108 to 11"
+  expect tab.is_visible(css("#reveal")) and tab.is_visible("See the truth")
+}
+
 test "a remedy that backfires says so" {
   tab = open_tab("/")
   finish(tab, "Scatter worms")

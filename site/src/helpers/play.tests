@@ -76,3 +76,13 @@ pub fn finish(tab: BrowserTab, measure: Str) {
 }
 
 pub fn open_list(tab: BrowserTab) { tab.click(css(".masthead button")) }
+
+pub fn place_name(tab: BrowserTab) -> Text { tab.texts(css(".masthead button")).join("") }
+
+pub const number_field = "Or pick a number. A friend who picks it gets the same puzzle."
+
+pub fn go_to_number(tab: BrowserTab, number: Str) {
+  open_list(tab)
+  tab.type(number_field, number)
+  tab.click("Go")
+}

@@ -1,7 +1,7 @@
 // Picking a day on "The log" and on "Both logs", and scrolling past them.
 import random
 import test_tabs { BrowserTab, css, open_tab, wait }
-import ../helpers/play { choose_remedy, marked_days, pictured }
+import ../helpers/play { choose_remedy, marked_days, pictured, run_trial }
 import ../helpers/window { open_window, scrolled, slide_finger }
 import ../rules/factor { Factor }
 
@@ -156,4 +156,30 @@ test "picking a day in the log shows it in the picture" {
     expect tab.texts(css("figcaption b")) == [caption]
     expect pictured(tab) == marked_days(tab)[date]
   }
+}
+
+test "a day that's picked while a week plays stays in the picture, until the next week is bought" {
+  tab = open_tab("/")
+  tab.click("Force on, £100")
+  wait(500ms)
+  tab.type("Day to show", "9")
+  wait(3s)
+  expect tab.texts(css("figcaption")) == ["Week 2, Wednesday · watched"]
+  expect tab.texts(css(".forced tbody tr:has(.tint-gulls) td"))[1] == "5 of 7"
+  run_trial(tab, :van, false)
+  expect tab.texts(css("figcaption")) == ["Week 10, Sunday · van forced off"]
+}
+
+test "a tap where there are no days yet picks none, and a finger that drags there picks the latest" {
+  set_time_limit(2m)
+  tab = open_window(390, 844, pointer: :finger)
+  tab.type("Day to show", "9")
+  width = tab.bounding_box(plot).width
+  tab.finger_down(plot, width * 0.75, 60)
+  tab.finger_up()
+  expect tab.texts(css("figcaption")) == ["Week 2, Wednesday · watched"]
+  tab.finger_down(plot, width * 0.1, 60)
+  tab.finger_move(plot, width * 0.75, 60)
+  tab.finger_up()
+  expect tab.texts(css("figcaption")) == ["Week 8, Sunday · watched"]
 }
