@@ -44,7 +44,7 @@ const message_gap = 4.0
 // button. It's below the masthead too, unless it has gone above the line and doesn't fit between
 // them.
 pub fn expect_message_in_view(tab: BrowserTab, line: Int, window_height: Int) {
-  (said, masthead) = (tab.bounding_box(css(".report")), tab.bounding_box(css(".masthead")))
+  (said, masthead) = (tab.bounding_box(css(".turn-message")), tab.bounding_box(css(".masthead")))
   expect said.y >= 0.0 and bottom(said) <= F64(window_height)
   expect not tab.bounding_boxes(css("{line_selector(line)}, .turn")).any(it => it.overlaps(said))
 

@@ -7,5 +7,5 @@
 .arrows li { display: grid; grid-template-columns: minmax(0, 1fr) auto; align-items: start; gap: 0.5rem }
 .turn { min-height: 2rem; margin-block: 0.2rem }
 
-/* A line that takes the focus stops clear of the report. */
+/* A line that takes the focus stops clear of the message about a turn. */
 .line { scroll-margin-bottom: 8rem }

@@ -7,14 +7,14 @@ import ../rules/factor { Factor }
 import ../rules/season { Entry }
 import ../words { describe_arrow, describe_chain }
 import ./foothold { footing }
-import ./notice { Notice }
-import ./report { Report }
+import ./notice { Turn }
+import ./turn_message { TurnMessage }
 
 // `log` has the days shown so far. This file can't see the airfield, and so gives nothing away.
 pub view CasePanel(
   log: [Entry],
   sketch: Diagram,
-  notice: Notice,
+  last_turn: Turn?,
   stance: footing,
   on.look_up: Factor,
   on.turn: Arrow,
@@ -66,7 +66,11 @@ pub view CasePanel(
         </ul>
       </section>
     </div>
-    <Report notice={notice} line={notice.pressed().map(line_selector)} stance={stance}/>
+    <TurnMessage
+      turn={last_turn}
+      line={last_turn.map(it => line_selector(it.arrow()))}
+      stance={stance}
+    />
   </section>
 }
 

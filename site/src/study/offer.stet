@@ -17,7 +17,7 @@ pub view Offer(weeks: [Week], is_waiting: Bool, on.buy: Week) {
       >
         <b>"{title(week)} · {pounds(price(week))}"</b>
         <small>
-          if obstacle is some(reason) { {explain(reason)} } else { {detail(week)} }
+          if obstacle is some(reason) { {describe_obstacle(reason)} } else { {detail(week)} }
         </small>
       </button>
     }
@@ -38,7 +38,7 @@ fn detail(week: Week) -> Str {
   }
 }
 
-table explain(obstacle: Obstacle) -> Str {
+table describe_obstacle(obstacle: Obstacle) -> Str {
   :already_decided => "The remedy is chosen"
   :season_over     => "The season is over"
   :too_dear        => "Not enough money left"

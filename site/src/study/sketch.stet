@@ -3,10 +3,10 @@ import ../game
 import ../parts/board { ArrowBetween, Board, Shaft }
 import ../parts/factor_icon { FactorName }
 import ../parts/geometry { Point, board_height, board_width, centre, factor_at, rim }
-import ../rules/diagram { Arrow, Diagram }
+import ../rules/diagram { Arrow }
 import ../rules/factor { Factor }
-import ../words { describe_arrow, list_factors }
-import ./notice { Notice, explain }
+import ../words { describe_arrow }
+import ./notice { Notice, hint_for }
 
 // A press only becomes a drag once it has left the factor that it began on.
 data Press { pointer: Int, from: Factor, dragged_to: Point? = none }
@@ -20,8 +20,8 @@ pub view Sketch(edit notice: Notice, children: view()) {
 
   fn connect(arrow: Arrow) {
     @picked = none
-    @notice = :drew(arrow.from)
-    game.draw(arrow) catch refusal { @notice = :refused(explain(refusal, arrow)) }
+    @notice = :drew(arrow)
+    game.draw(arrow) catch refusal { @notice = :could_not_draw(arrow, refusal) }
   }
 
   fn rub_out(arrow: Arrow) {
@@ -94,8 +94,8 @@ pub view Sketch(edit notice: Notice, children: view()) {
         </button>
       }
     </Board>
-    <p role="status" class.refused={@picked is none and @notice is :refused(_)}>
-      {advice(@notice, @picked, @sketch)}
+    <p role="status" class.refused={@picked is none and @notice is :could_not_draw(_, _)}>
+      {hint_for(@notice, @picked, @sketch)}
     </p>
     children()
   </section>
@@ -124,20 +124,4 @@ view DrawnArrow(arrow: Arrow, on.rub_out) {
   >
     <ArrowBetween arrow={arrow}/>
   </g>
-}
-
-fn advice(notice: Notice, picked: Factor?, sketch: Diagram) -> Text {
-  if picked is some(cause) {
-    return "Now pick something that the {cause.name} can change directly."
-  }
-
-  match notice {
-    :how_to_draw | :turned(_) | :not_turned(_, _) => "Drag from a cause to what it directly makes more or less likely. Or pick one, then the other."
-    :drew(cause) => {
-      downstream = Factor.all.filter(effect => sketch.leads_to(cause, effect))
-      "If you're right, forcing the {cause.name} would reach {list_factors(downstream)}. Press an arrow to rub it out."
-    }
-    :rubbed_out(arrow) => "Rubbed out {describe_arrow(arrow)}."
-    :refused(reason) => reason
-  }
 }

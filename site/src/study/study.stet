@@ -11,7 +11,7 @@ import ./case_panel { CasePanel }
 import ./foothold { Foothold, footing }
 import ./log { Log }
 import ./memo { Memo }
-import ./notice { Notice, explain, report }
+import ./notice { Notice, message_for }
 import ./remedy_dialog { RemedyDialog }
 import ./sketch { Sketch }
 
@@ -25,12 +25,12 @@ pub view Study() {
   var days_to_come = 0
   var is_choosing = false
   var question = Question { suspect: :van }
-  var notice = Notice.how_to_draw
+  var notice = Notice.nothing_yet
 
   live log = game.log[..game.log.size - @days_to_come].list()
   live date = min(@picked_date else @log.size, @log.size - 1)
   live drawn = game.inquiry.sketch.arrows.map(describe_arrow).join(", ")
-  live stance = footing("{@log.size} days, {@drawn}, {report(@notice)}")
+  live stance = footing("{@log.size} days, {@drawn}, {@notice.turn().map(message_for) else ""}")
 
   action play_week(week: Week) {
     skip if running
@@ -51,14 +51,12 @@ pub view Study() {
   }
 
   fn turn_round(arrow: Arrow) {
-    @notice = :turned(arrow)
+    @notice = :pressed_turn(:made(arrow))
     game.turn_round(arrow) catch failure {
-      reason = match failure {
-        Refusal(refusal) => explain(refusal, arrow.reversed())
-        NotDrawn(_) => "Another tab has changed it."
+      @notice = match failure {
+        Refusal(refusal) => :pressed_turn(:refused(arrow, refusal))
+        NotDrawn(_) => :pressed_turn(:changed_elsewhere(arrow))
       }
-
-      @notice = :not_turned(arrow, reason)
     }
   }
 
@@ -78,7 +76,7 @@ pub view Study() {
     <CasePanel
       log={@log}
       sketch={game.inquiry.sketch}
-      notice={@notice}
+      last_turn={@notice.turn()}
       stance={@stance}
       on.look_up={look_up(value)}
       on.turn={turn_round(value)}

@@ -99,7 +99,7 @@ test "a message that has been lifted doesn't hide a line that the keyboard goes 
   for _ in 0..5 {
     tab.press("shift+tab")
     wait(50ms)
-    expect not tab.bounding_box(css(":focus")).overlaps(tab.bounding_box(css(".report")))
+    expect not tab.bounding_box(css(":focus")).overlaps(tab.bounding_box(css(".turn-message")))
   }
 }
 
@@ -109,7 +109,7 @@ test "in a window too short for both, the message stays in view and leaves the a
   draw_arrows(tab, [(:worms, :van), (:worms, :gulls), (:gulls, :van)])
   lower_to_foot(tab, 1, 200, 110)
   _ = press_middle(tab, turn_button(1), :mouse)
-  said = tab.bounding_box(css(".report"))
+  said = tab.bounding_box(css(".turn-message"))
   expect said.y >= bottom(tab.bounding_box(css("{line_selector(1)} b"))) and bottom(said) <= 200.0
 }
 
@@ -135,7 +135,7 @@ test "the message is in view, even when the button is at the very foot of the wi
   // The words don't hide a line that the keyboard goes on to.
   for _ in 0..8 {
     tab.press("tab")
-    expect not tab.bounding_box(css(":focus")).overlaps(tab.bounding_box(css(".report")))
+    expect not tab.bounding_box(css(":focus")).overlaps(tab.bounding_box(css(".turn-message")))
   }
 }
 

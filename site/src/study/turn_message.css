@@ -1,7 +1,7 @@
 /* However long the case is, this stays in the window. It's narrower than the list of arrows by the
    width of their buttons, so it never covers one. In a very short window it can be lifted over
    the masthead. */
-.report {
+.turn-message {
   position: sticky;
   bottom: 0.4rem;
   z-index: 6;
@@ -16,7 +16,7 @@
   line-height: 1.3;
 }
 
-.report.refused { color: var(--wrong) }
+.turn-message.refused { color: var(--wrong) }
 
 /* While it has nothing to say it takes no room, but is still there for a screen reader to watch. */
-.report:empty { position: absolute; bottom: auto; padding: 0; border: 0; box-shadow: none }
+.turn-message:empty { position: absolute; bottom: auto; padding: 0; border: 0; box-shadow: none }

@@ -1,13 +1,13 @@
-// What the case says of a turn.
+// Where the case puts its message about a turn. The words are in notice.stet.
 import page { Rect }
 import ./foothold { footing }
-import ./notice { Notice, report }
+import ./notice { Turn, message_for }
 
 // In pixels, between the message and the line below it.
 const gap = 4.0
 
 // `line` selects the line that the message is about, which it keeps clear of.
-pub view Report(notice: Notice, line: Text?, stance: footing) {
+pub view TurnMessage(turn: Turn?, line: Text?, stance: footing) {
   var lift = 0.0
 
   task keep_clear {
@@ -16,7 +16,7 @@ pub view Report(notice: Notice, line: Text?, stance: footing) {
 
     loop {
       await next_draw()
-      if page.rect(".report") is some(said) {
+      if page.rect(".turn-message") is some(said) {
         @lift = lift_over(page.rect(line else return), Rect { ..said, y: said.y + @lift })
       }
 
@@ -25,12 +25,12 @@ pub view Report(notice: Notice, line: Text?, stance: footing) {
   }
 
   <p
-    class="report"
-    class.refused={notice is :not_turned(_, _)}
+    class="turn-message"
+    class.refused={turn is some(:refused(_, _) | :changed_elsewhere(_))}
     style.translate="0 {-@lift}px"
     role="status"
   >
-    {report(notice)}
+    {turn.map(message_for) else ""}
   </p>
 }
 
