@@ -6,7 +6,9 @@ import ../rules/diagram { Arrow, Diagram }
 import ../rules/factor { Factor }
 import ../rules/season { Entry }
 import ../words { describe_arrow, describe_chain }
-import ./foothold { footing }
+import ./keep_still/line_pin { line_pin }
+import ./keep_still/resize { ResizeCleanup }
+import ./keep_still/spacer { Spacer, page_spacer }
 import ./notice { Turn }
 import ./turn_message { TurnMessage }
 
@@ -15,15 +17,23 @@ pub view CasePanel(
   log: [Entry],
   sketch: Diagram,
   last_turn: Turn?,
-  stance: footing,
   on.look_up: Factor,
   on.turn: Arrow,
 ) {
   live loose_ends = unexplained(log, sketch)
 
+  // These keep the page still whenever the days, the arrows or the message change.
+  live pinning = line_pin((log.size, sketch.arrows, last_turn))
+  live spacer = page_spacer(@pinning.is_settled)
+
   fn turn(arrow: Arrow) {
-    stance.hold(line_selector(arrow))
+    @pinning.pin(line_selector(arrow))
     on.turn(arrow)
+  }
+
+  fn forget_measurements() {
+    @pinning.reset()
+    @spacer.reset()
   }
 
   // The panel takes the focus if the line that had it goes.
@@ -38,7 +48,7 @@ pub view CasePanel(
       <section class="arrows">
         <h3>"Your arrows" " " <small>"What did forcing each cause do?"</small></h3>
         if sketch.arrows.is_empty() { <p class="muted">"You haven't drawn any arrows."</p> }
-        <ul style.padding-top="{stance.headroom}px">
+        <ul style.padding-top="{@pinning.gap}px">
           for arrow in sketch.arrows key line_id(arrow) {
             <li id={line_id(arrow)}>
               <Line log={log} sketch={sketch} pair={arrow} on.look_up={on.look_up(value)}/>
@@ -66,12 +76,10 @@ pub view CasePanel(
         </ul>
       </section>
     </div>
-    <TurnMessage
-      turn={last_turn}
-      line={last_turn.map(it => line_selector(it.arrow()))}
-      stance={stance}
-    />
+    <TurnMessage turn={last_turn} line={@pinning.line} is_settled={@pinning.is_settled}/>
   </section>
+  <Spacer top={@spacer.top}/>
+  <ResizeCleanup on.resize={forget_measurements()}/>
 }
 
 // This is the same whichever way the arrow points, so a line that's turned keeps the focus. No two

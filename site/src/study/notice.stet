@@ -15,12 +15,6 @@ pub type Notice =
 // What came of a press on "Turn round". Each has the arrow as it pointed when it was pressed.
 pub type Turn = made(Arrow) | refused(Arrow, Refusal) | changed_elsewhere(Arrow)
 
-pub fn Turn.arrow(self) -> Arrow {
-  match self {
-    :made(arrow) | :refused(arrow, _) | :changed_elsewhere(arrow) => arrow
-  }
-}
-
 // Returns none unless a turn was the last thing done.
 pub fn Notice.turn(self) -> Turn? {
   if self is :pressed_turn(turn) { turn } else { none }

@@ -5,13 +5,12 @@ import ../rules/diagram { Arrow, NotDrawn, Refusal }
 import ../rules/factor { Factor }
 import ../rules/season { Entry, Week, days_per_week }
 import ../scene/scene { Scene }
-import ../words { describe_arrow, describe_date, on_or_off }
+import ../words { describe_date, on_or_off }
 import ./bench { Bench, Question, go_to_tables }
 import ./case_panel { CasePanel }
-import ./foothold { Foothold, footing }
 import ./log { Log }
 import ./memo { Memo }
-import ./notice { Notice, message_for }
+import ./notice { Notice }
 import ./remedy_dialog { RemedyDialog }
 import ./sketch { Sketch }
 
@@ -29,8 +28,6 @@ pub view Study() {
 
   live log = game.log[..game.log.size - @days_to_come].list()
   live date = min(@picked_date else @log.size, @log.size - 1)
-  live drawn = game.inquiry.sketch.arrows.map(describe_arrow).join(", ")
-  live stance = footing("{@log.size} days, {@drawn}, {@notice.turn().map(message_for) else ""}")
 
   action play_week(week: Week) {
     skip if running
@@ -77,11 +74,9 @@ pub view Study() {
       log={@log}
       sketch={game.inquiry.sketch}
       last_turn={@notice.turn()}
-      stance={@stance}
       on.look_up={look_up(value)}
       on.turn={turn_round(value)}
     />
-    <Foothold top={@stance.foothold_top}/>
     if @is_choosing {
       <RemedyDialog log={@log} on.close={@is_choosing = false}/>
     }

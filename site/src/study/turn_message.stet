@@ -1,18 +1,17 @@
 // Where the case puts its message about a turn. The words are in notice.stet.
 import page { Rect }
-import ./foothold { footing }
 import ./notice { Turn, message_for }
 
 // In pixels, between the message and the line below it.
 const gap = 4.0
 
-// `line` selects the line that the message is about, which it keeps clear of.
-pub view TurnMessage(turn: Turn?, line: Text?, stance: footing) {
+// `line` selects the line that the message is about, which it keeps clear of. After a change, the
+// message is placed afresh once the page `is_settled`.
+pub view TurnMessage(turn: Turn?, line: Text?, is_settled: Bool) {
   var lift = 0.0
 
   task keep_clear {
-    run while line is not none
-    restart on stance.held_for
+    run while turn is not none and is_settled
 
     loop {
       await next_draw()

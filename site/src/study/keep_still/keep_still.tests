@@ -2,17 +2,17 @@
 // and the buying buttons. The last tests are of what a resize leaves.
 import random
 import test_tabs { BrowserTab, css, open_tab, wait }
-import ../helpers/play { draw_arrow, draw_arrows, node, run_trial, run_trials }
-import ../helpers/saves { load_any_case }
-import ../helpers/window {
+import ../../helpers/play { draw_arrow, draw_arrows, node, run_trial, run_trials }
+import ../../helpers/saves { load_any_case }
+import ../../helpers/window {
   Pointer, Spot, is_in_view, middle_of, open_window, places, press_again, press_middle, scroll_down,
   scroll_to_foot, scrolled,
 }
-import ../helpers/your_case {
+import ../../helpers/your_case {
   arrow_names, expect_message_in_view, expect_to_turn_in_place, loose_ends, turn_button,
   turn_message,
 }
-import ../rules/factor { Factor }
+import ../../rules/factor { Factor }
 
 with test_tabs
 
