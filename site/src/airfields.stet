@@ -2,7 +2,7 @@
 import icons { Icon }
 import widgets/dialog
 import ./game
-import ./pause
+import ./parts/game_dialog { GameDialog }
 import ./rules/airfield { AirfieldNumber, Charted, airfield_numbered, last_number }
 import ./rules/inquiry { Inquiry }
 import ./rules/marking { Medal }
@@ -20,7 +20,7 @@ pub view AirfieldsDialog(on.close) {
     on.close()
   }
 
-  <dialog.Dialog aria-label="Airfields" class="airfields" on.close={on.close()}>
+  <GameDialog aria-label="Airfields" class="airfields" on.close={on.close()}>
     <h2>"Airfields"</h2>
     <p>
       "Every manager blames the van, but the real causes differ. Your progress at each is kept."
@@ -39,8 +39,7 @@ pub view AirfieldsDialog(on.close) {
       </button>
       <button on.click={on.close()}>"Close"</button>
     </footer>
-    <pause.WhenClosed/>
-  </dialog.Dialog>
+  </GameDialog>
 }
 
 view Choice(number: AirfieldNumber, on.go) {

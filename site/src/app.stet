@@ -7,7 +7,7 @@ import ./rules/inquiry { Inquiry }
 import ./study/study { Study }
 import ./words { pounds }
 
-// No handler, on any screen, can go round the one function that minds the pause in buying.
+// No handler, on any screen, can go round the one function that minds the one-second wait.
 claim never uses Inquiry.buy except [game.buy]
 
 view Page() {

@@ -1,7 +1,7 @@
 // The page's state: which airfield is being studied, and how far the player has got at each.
 import json { Json }
 import storage
-import ./pause
+import ./buying_wait
 import ./rules/airfield { AirfieldNumber, airfield_numbered }
 import ./rules/diagram { Arrow }
 import ./rules/inquiry { Inquiry }
@@ -33,7 +33,7 @@ pub live visit = "{@number}/{@career.value.restarts}"
 pub fn go_to(destination: AirfieldNumber) {
   @career.change(it => it.current = destination)
   Window.scroll_to("top")
-  pause.begin()
+  buying_wait.begin()
 }
 
 pub fn start_again(at: AirfieldNumber) {
@@ -43,7 +43,7 @@ pub fn start_again(at: AirfieldNumber) {
   })
 
   Window.scroll_to("top")
-  pause.begin()
+  buying_wait.begin()
 }
 
 fn change_inquiry<E>(change: pure fn(edit Inquiry) fails E) fails E {
@@ -51,10 +51,8 @@ fn change_inquiry<E>(change: pure fn(edit Inquiry) fails E) fails E {
   @career.change(it => change(edit it.inquiries.get_or_insert(shown, Inquiry())))
 }
 
-pub data TooSoon {}
-
 pub fn buy(week: Week) {
-  if pause.is_on { fail TooSoon {} }
+  if buying_wait.is_on { fail buying_wait.NotOver {} }
   change_inquiry(it => it.buy(week))
 }
 

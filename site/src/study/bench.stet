@@ -18,8 +18,8 @@ pub fn go_to_tables() {
   Window.focus("forced-days")
 }
 
-// Nothing can be bought while `is_waiting`, as when a week is still going by.
-pub view Bench(log: [Entry], edit question: Question, is_waiting: Bool, on.buy: Week) {
+// `is_buying_blocked` is true while a week plays, and during the one-second wait.
+pub view Bench(log: [Entry], edit question: Question, is_buying_blocked: Bool, on.buy: Week) {
   live suspect = @question.suspect
   live only = @question.only
   live trials = [true, false].map(is_on => Week.trial(Setting { factor: @suspect, is_on }))
@@ -44,7 +44,7 @@ pub view Bench(log: [Entry], edit question: Question, is_waiting: Bool, on.buy: 
           "Watched days"
           <small>"What goes with the {@suspect.name}?"</small>
         </h3>
-        <Offer weeks={[Week.watched]} is_waiting={is_waiting} on.buy={on.buy(value)}/>
+        <Offer weeks={[Week.watched]} is_buying_blocked={is_buying_blocked} on.buy={on.buy(value)}/>
         <Counts log={log} source={:watched} cause={@suspect} only={@only}/>
       </section>
       <section
@@ -58,7 +58,7 @@ pub view Bench(log: [Entry], edit question: Question, is_waiting: Bool, on.buy: 
           "Forced days"
           <small>{trial_prompt(log, @suspect)}</small>
         </h3>
-        <Offer weeks={@trials} is_waiting={is_waiting} on.buy={on.buy(value)}/>
+        <Offer weeks={@trials} is_buying_blocked={is_buying_blocked} on.buy={on.buy(value)}/>
         <Counts log={log} source={:forced} cause={@suspect} only={@only}/>
       </section>
     </tabs.Panel>

@@ -4,15 +4,15 @@ import ../rules/inquiry { Obstacle, price }
 import ../rules/season { Week }
 import ../words { measure_for, on_or_off, pounds }
 
-pub view Offer(weeks: [Week], is_waiting: Bool, on.buy: Week) {
+pub view Offer(weeks: [Week], is_buying_blocked: Bool, on.buy: Week) {
   <div class="offer">
     for index, week in weeks key index {
       obstacle = game.inquiry.obstacle_to(week)
 
-      // A button that was really disabled would lose the keyboard's focus during the wait.
+      // A button that was really disabled would lose the keyboard's focus while buying is blocked.
       <button
         aria-label="{title(week)}, {pounds(price(week))}"
-        aria-disabled={is_waiting or obstacle is not none}
+        aria-disabled={is_buying_blocked or obstacle is not none}
         on.click={on.buy(week)}
       >
         <b>"{title(week)} · {pounds(price(week))}"</b>

@@ -1,9 +1,8 @@
 // Asks for the remedy, which ends the inquiry.
-import widgets/dialog
 import ../game
 import ../parts/factor_icon { FactorIcon }
 import ../parts/finding { RemedyFinding }
-import ../pause
+import ../parts/game_dialog { GameDialog }
 import ../rules/diagram { Diagram }
 import ../rules/outcome { remedies }
 import ../rules/season { Entry, Remedy }
@@ -13,7 +12,7 @@ import ../words { describe_chain, measure_for, on_or_off }
 pub view RemedyDialog(log: [Entry], on.close) {
   var chosen: Remedy? = none
 
-  <dialog.Dialog aria-label="Choose a remedy" class="remedies" on.close={on.close()}>
+  <GameDialog aria-label="Choose a remedy" class="remedies" on.close={on.close()}>
     <form on.submit={game.decide(@chosen else return)}>
       <div class="choices">
         <h2>"What should the manager do?"</h2>
@@ -51,8 +50,7 @@ pub view RemedyDialog(log: [Entry], on.close) {
         <button class="primary" disabled={@chosen is none}>"Replay the season"</button>
       </footer>
     </form>
-    <pause.WhenClosed/>
-  </dialog.Dialog>
+  </GameDialog>
 }
 
 fn prediction(chosen: Remedy?, sketch: Diagram) -> Text {

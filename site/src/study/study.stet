@@ -1,6 +1,6 @@
 // The screen on which the player gathers evidence.
+import ../buying_wait
 import ../game
-import ../pause
 import ../rules/diagram { Arrow, NotDrawn, Refusal }
 import ../rules/factor { Factor }
 import ../rules/season { Entry, Week, days_per_week }
@@ -44,7 +44,7 @@ pub view Study() {
   fn look_up(suspect: Factor) {
     @question = Question { suspect }
     go_to_tables()
-    pause.begin()
+    buying_wait.begin()
   }
 
   fn turn_round(arrow: Arrow) {
@@ -64,7 +64,7 @@ pub view Study() {
     <Bench
       log={@log}
       question={edit @question}
-      is_waiting={play_week.running or pause.is_on}
+      is_buying_blocked={play_week.running or buying_wait.is_on}
       on.buy={play_week(value)}
     />
     <Sketch notice={edit @notice}>
