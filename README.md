@@ -38,11 +38,14 @@ Each pair A → B has a **standing**, from B's row in A's forced table with all 
 
 ## Limits
 
-The owner has settled these. A save holds only an airfield's number and your choices, so lifting either of the first two would change some airfields for players who have already begun them.
+A save holds only an airfield's number and your choices, so lifting either of the first two would change some airfields for players who have already begun them.
 
 1. **The budget may not show every link at a made-up airfield.** A link only has to show in a whole season of trials. A random search found an affordable plan that shows every link at 987 airfields, and none at 9, 41, 88, 368, 395, 560, 570, 575, 666, 777, 802 or 904. That search knew the answer. Without it, one fixed plan and careful statistics gave the exact diagram at 836.
 2. **The first two trials of the van don't always clear it.** The page says to try the van first, and at the three written airfields that's safe. At 53 of the others, luck can make those two weeks say "More?" or "More" of the gulls, and at 14 of them "More", as at airfield 14.
 3. **One damaged game costs them all.** The airfields share one save, so if any part can't be read, the player is told and starts afresh everywhere. The old text is kept under "gulls.unread". Raising a price or lowering the budget would do that to anyone who had spent it all. A browser that's killed can also lose the last minute of play.
+4. **The list of airfields slows as more are begun.** It took 0.5 s to open with 30 finished games, 1.2 s with 100, and 12 s with all 999.
+5. **Dark high contrast is hard to read.** A picked factor's name is black on dark grey, and the three buying buttons have no outline, so they look like headings.
+6. **Large type cuts words short.** With the browser's type set to 24 px, in a window 412 px wide, the tables cut "Mowing" and "Worms".
 
 ## The rules that it keeps
 
