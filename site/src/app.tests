@@ -1,7 +1,8 @@
 import test_tabs { BrowserTab, css, open_tab, role }
-import ./helpers/play { draw_arrow, finish, purse, run_trial }
+import ./helpers/play { draw_arrow, finish, node, place_name, purse, run_trial, run_trials }
 import ./helpers/saves { SavedGame, save_text, store_save, trial }
 import ./helpers/window { open_window }
+import ./helpers/your_case { arrow_lines, worms_to_gulls }
 import ./rules/factor { Factor }
 import ./rules/season { Week }
 
@@ -13,6 +14,24 @@ test "the page opens on the last day of the log" {
   expect tab.attribute(css(".scene svg"), "aria-label")
     == "A day of mowing, worms, boats, van and gulls"
   expect tab.is_visible(css(".actor.gulls")) and not tab.is_visible(css(".actor.rain"))
+}
+
+test "the first game in README plays just as it's shown there" {
+  set_time_limit(2m)
+  tab = open_tab("/")
+  expect place_name(tab) == "Saltings"
+  tab.click(role(:tab, "Worms"))
+  expect tab.texts(css(".forced .offer b")) == ["Force on · £250", "Force off · £250"]
+  run_trials(tab, :worms)
+  expect purse(tab) == ["£1,900", "16"]
+  expect tab.texts(css(".forced tbody tr:first-child td"))
+    == ["Gulls", "7 of 7", "0 of 7", "▲ More"]
+
+  tab.focus("Choose a remedy…")
+  tab.drag(node(:worms), node(:gulls))
+  expect arrow_lines(tab) == [worms_to_gulls]
+  finish(tab, "Sweep up the worms")
+  expect tab.is_visible("Gull days fell from 108 to 11") and tab.is_visible(css(".truth"))
 }
 
 test "every screen fits a small phone" {

@@ -122,6 +122,16 @@ test "whatever begins the wait, no button buys for just one second, and no press
   expect purse(tab) != at_first
 }
 
+test "declining to start again begins no wait, as the list of airfields is still open" {
+  tab = open_case()
+  open_list(tab)
+  tab.click("Start Saltings again")
+  tab.click("Cancel")
+  expect tab.count(css(".offer [aria-disabled=true]")) == 0
+  tab.click("Close")
+  expect tab.count(css(".offer [aria-disabled=true]")) == 3
+}
+
 test "a line that's pressed during the wait starts it afresh" {
   tab = open_case()
   for _ in 0..3 {
