@@ -49,7 +49,7 @@ A new game opens at Saltings, where the watched days seem to blame the van.
 ### Turning an arrow round
 
 - "Turn round" makes A → B into B → A, in the same place in the list. It changes no other arrow, no logged day and no money, so a second press undoes it. It works while a week plays. The focus stays on the button, and the tables stay as they were.
-- A turn is refused if it would make a loop, because your other arrows also lead from A to B, or if the arrow has gone. Then nothing changes.
+- A turn is refused if it would make a loop, because your other arrows also lead from A to B, or if another tab has taken the arrow away. Then nothing changes.
 - Made or refused, a turn leaves its button where it is in the window. If a line above gains or loses a remark, the rest of the page moves instead. Where it can't scroll up far enough, a gap is left above the arrows until the case next changes. The button also stays while a week plays, until you scroll or go on to something else.
 - The case's message says that the arrow was turned, or why not, and spells out any loop. It stays until you next try to draw, rub out or turn an arrow in that tab. The hint under the diagram goes back to how to draw, unless a factor is picked.
 - The message stays in view, at the foot of the case, or of the window if the case runs past that. It covers no "Turn round" button, and goes just above the pressed line if it would cover that. Only in a window too short for both, such as 320 × 200, can it cover the foot of the line.
